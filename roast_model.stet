@@ -1,0 +1,3 @@
+// Learns from a roastery's logs which roasts pass the cupping panel.
+
+pub module
