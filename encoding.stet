@@ -3,14 +3,40 @@
 
 must only panic explicitly
 
-// Both ends are included.
-pub data Bounds { low: F64, high: F64 } where low < high, (high - low).is_finite()
+// Both ends are included. The unit is "s" for a duration, and is otherwise unknown.
+pub data Bounds { low: F64, high: F64, unit: Text = "" } where low < high, (high - low).is_finite()
 
 pub type Kind = number(Bounds) | choice(options: List<Text>)
 pub data Field { name: Text, kind: Kind }
 
 // An option is given by its position among its field's options.
 pub type Value = number(F64) | option(Int)
+
+// Why a roast was refused. If it broke a rule that's more than one field's range, such as one that
+// compares two fields, `field` is the record's name.
+pub data Refusal { field: Text, reason: Reason }
+
+pub type Reason =
+  | out_of_bounds(found: F64, bounds: Bounds)
+  | unreadable(found: Text, expected: Text)
+  | breaks_rule(rule: Text)
+  | missing
+  | repeated
+
+Refusal is Shown {
+  fn text(self) -> Text {
+    problem = match @reason {
+      :out_of_bounds(found, Bounds { low, high, unit }) =>
+        "{found}{unit} is outside its bounds, {low}{unit} to {high}{unit}"
+      :unreadable(found, expected) => "\"{found}\" isn't {expected}"
+      :breaks_rule(rule) => "breaks the rule \"{rule}\""
+      :missing => "has no value"
+      :repeated => "is given more than once"
+    }
+
+    "{@field}: {problem}"
+  }
+}
 
 pub fn Bounds.has(self, number: F64) -> Bool { @low <= number <= @high }
 
@@ -45,6 +71,21 @@ pub fn Field.allows(self, value: Value) -> Bool {
   match @kind {
     :number(bounds) => value is :number(number) and bounds.has(number)
     :choice(options) => value is :option(chosen) and 0 <= chosen < options.size
+  }
+}
+
+// Refuses a number that's outside this field's bounds.
+pub fn Field.check(self, number: F64) fails Refusal {
+  require @kind is :number(_)
+
+  claim if @kind is :number(bounds) { succeeds == (bounds.low <= number <= bounds.high) }
+  claim if fails Refusal(refusal) { refusal.field == @name }
+
+  // Nothing that gets through is unfit to encode.
+  claim if succeeds { @allows(:number(number)) }
+
+  if @kind is :number(bounds) and not bounds.has(number) {
+    fail Refusal { field: @name, reason: :out_of_bounds(number, bounds) }
   }
 }
 

@@ -3,59 +3,118 @@
 part of roast_model
 
 import time
-import type_parts { End, Nothing, Range, Refused, Rule }
-import ./encoding { Bounds, Field, Value }
+import type_parts { End, Nothing, Range, Refused, Rule, Unmet }
+import ./encoding { Field, Value }
 
 // A type that a roast's field can have. A program's types meet this without saying so.
-pub trait Setting reads {
+pub trait Setting reads, builds {
   internal declared() -> Declared
   internal value(self) -> Value
+  internal read(field: Field, cell: Str) -> Self fails Refusal
 
   else "A field has to be an Int, an F64, a Decimal or a Duration with bounds, a Bool, or a variant whose cases hold nothing."
 }
 
 // What a field's type says about it. A number may have several ranges, which all apply.
-type Declared = number(ranges: List<Range>) | choice(options: List<Text>)
+type Declared = number(ranges: List<Range>, unit: Text) | choice(options: List<Text>)
 
 Int is Setting {
-  fn declared() -> Declared { :number([]) }
+  fn declared() -> Declared { :number([], "") }
   fn value(self) -> Value { :number(F64(self)) }
+
+  fn read(field: Field, cell: Str) -> Int {
+    whole = cell.to_int() else fail unreadable(field.name, cell, "a whole number")
+    field.check(F64(whole))
+    whole
+  }
 }
 
 F64 is Setting {
-  fn declared() -> Declared { :number([]) }
+  fn declared() -> Declared { :number([], "") }
   fn value(self) -> Value { :number(self) }
+
+  fn read(field: Field, cell: Str) -> F64 {
+    number = cell.to_float() else fail unreadable(field.name, cell, "a number")
+    field.check(number)
+    number
+  }
 }
 
 Duration is Setting {
-  fn declared() -> Declared { :number([]) }
+  fn declared() -> Declared { :number([], "s") }
   fn value(self) -> Value { :number(@float_seconds()) }
+
+  fn read(field: Field, cell: Str) -> Duration {
+    duration =
+      time.parse_duration(cell) else fail unreadable(field.name, cell, "a duration, such as 9m30s")
+    field.check(duration.float_seconds())
+    duration
+  }
 }
 
 every Decimal is Setting {
-  fn declared() -> Declared { :number([]) }
+  fn declared() -> Declared { :number([], "") }
+  fn value(self) -> Value { :number(nearest_float(self)) }
 
-  // This rounds just as the text of a bound does, so a value that's on a bound stays on it.
-  fn value(self) -> Value { :number(F64.from_decimal(@units, -Self.places)) }
+  fn read(field: Field, cell: Str) -> Self {
+    decimal = Self.read(cell) else fail unreadable(
+      field.name,
+      cell,
+      "a number with at most {Self.places.with_noun("decimal place", "decimal places")}",
+    )
+
+    field.check(nearest_float(decimal))
+    decimal
+  }
 }
+
+// This rounds just as the text of a bound does, so a value that's on a bound stays on it.
+fn nearest_float<D: Decimal>(decimal: D) -> F64 { F64.from_decimal(decimal.units, -D.places) }
 
 Bool is Setting {
   fn declared() -> Declared { :choice(["false", "true"]) }
+
   fn value(self) -> Value {
     :option(if self { 1 } else { 0 })
+  }
+
+  fn read(field: Field, cell: Str) -> Bool { read_bool(field.name, cell) }
+}
+
+fn read_bool(name: Str, cell: Str) -> Bool {
+  match cell.lower_ascii() {
+    "yes" | "true" | "1" => true
+    "no" | "false" | "0" => false
+    else => fail unreadable(name, cell, "yes or no")
   }
 }
 
 every variant of Nothing is Setting {
-  fn declared() -> Declared {
-    var options = List<Text>()
-    for case in Self { options.push(case.name) }
-    :choice(options)
+  const options: List<Text> = case_names()
+
+  fn case_names() -> List<Text> {
+    var names = List<Text>()
+    for case in Self { names.push(case.name) }
+    names
   }
+
+  fn declared() -> Declared { :choice(options) }
 
   fn value(self) -> Value {
     match self {
       for case(_) => :option(case.index)
+    }
+  }
+
+  fn read(field: Field, cell: Str) -> Self {
+    // An exact match comes first, since two options may differ only in their capitals.
+    chosen = options.find_where(option => option == cell)
+      else options.find_where(option => option.equals_no_case_ascii(cell))
+      else fail unreadable(field.name, cell, "one of {options.join(", ")}")
+
+    match chosen {
+      for case in Self => case { for _ => never }
+      else => panic("each option is a case")
     }
   }
 }
@@ -70,12 +129,30 @@ every wrapper of Setting is Setting {
     for part<F> in Self { return self[part].value() }
     panic("a wrapper has one part")
   }
+
+  fn read(field: Field, cell: Str) -> Self {
+    (Self { for _part<F> => F.read(field, cell) }) catch Unmet(unmet) {
+      fail broken(field.name, Self.facts.rules[unmet.rule])
+    }
+  }
+}
+
+fn unreadable(name: Str, cell: Str, expected: Str) -> Refusal {
+  Refusal {
+    field: name,
+    reason: if cell.is_empty() { :missing } else { :unreadable(cell, expected) },
+  }
+}
+
+fn broken(name: Str, rule: Rule) -> Refusal {
+  Refusal { field: name, reason: :breaks_rule(rule.message else rule.source) }
 }
 
 // Adds the ranges that these rules give to `part`, which is a field's name, or "" for `it`.
 fn Declared.narrowed(take self, rules: [Rule], part: Str) -> Declared {
-  :number(ranges) = self else return self
-  :number(ranges + rules.filter_map(rule => rule.range).filter(range => range.part == part))
+  :number(ranges, unit) = self else return self
+  more = rules.filter_map(rule => rule.range).filter(range => range.part == part)
+  :number(ranges + more, unit)
 }
 
 // As this is a constant, a record that can't be encoded stops its program's build.
@@ -101,12 +178,13 @@ fn field_from(name: Str, declared: Declared) -> Field {
 
   match declared {
     :choice(options) => Field { name, kind: :choice(options) }
-    :number(ranges) => Field { name, kind: :number(tightest_bounds(name, ranges)) }
+    :number(ranges, unit) => Field { name, kind: :number(tightest_bounds(name, ranges, unit)) }
   }
 }
 
-// An open end, as in `0.0 < it`, scales as a closed one does.
-fn tightest_bounds(name: Str, ranges: [Range]) -> Bounds {
+// An open end, as in `0.0 < it`, scales as a closed one does. The type itself refuses a value on
+// it.
+fn tightest_bounds(name: Str, ranges: [Range], unit: Str) -> Bounds {
   low = ranges.filter_map(range => range.low).map(number_at).max()
   high = ranges.filter_map(range => range.high).map(number_at).min()
   (some(lowest), some(highest)) = (low, high) else fail Refused {
@@ -117,7 +195,7 @@ fn tightest_bounds(name: Str, ranges: [Range]) -> Bounds {
     fail Refused { message: "`{name}` can't be scaled: its bounds are equal or too far apart." }
   }
 
-  Bounds { low: lowest, high: highest }
+  Bounds { low: lowest, high: highest, unit }
 }
 
 // A duration is counted in seconds, as its values are.
@@ -132,4 +210,14 @@ fn values_of<R: record of Setting>(roast: R) -> List<Value> {
   var values = List<Value>()
   for part<F> in R { values.push(roast[part].value()) }
   values
+}
+
+// `cell_of` is asked for each field's text, by the field's name.
+fn record_from<R: Owned + record of Setting>(cell_of: fn(Str) -> Text fails Refusal) -> R {
+  (R {
+    for part<F> => F.read(fields_of<R>[part.index], cell_of(part.name).trim())
+  }) catch Unmet(unmet) {
+    rule = R.facts.rules[unmet.rule]
+    fail broken(rule.range?.part else R.facts.name, rule)
+  }
 }

@@ -1,0 +1,115 @@
+import roast_model { Refusal, encode, read_roast }
+import ./sample { Roast }
+
+fn cells_of(roast: Roast) -> List<(Text, Text)> {
+  [
+    ("charge", "{roast.charge}"),
+    ("first_crack", "{roast.first_crack}"),
+    ("development", "{roast.development}"),
+    ("end", "{roast.end}"),
+    ("origin", "{roast.origin}"),
+    ("is_decaf", "{roast.is_decaf}"),
+  ]
+}
+
+// Reads the default roast, with one of its cells replaced.
+fn read_with(name: Str, text: Str) -> Roast {
+  read_roast<Roast>(cells_of(Roast {}).filter(cell => cell.0 != name) + [(name, text)])
+}
+
+fn complaint(name: Str, text: Str) -> Text {
+  _ = read_with(name, text) catch refusal { return "{refusal}" }
+  "none"
+}
+
+test "any roast that's within its bounds is read back exactly" (roast: Roast) {
+  expect read_roast<Roast>(cells_of(roast)) == roast
+}
+
+test "a value just beyond either bound is refused, with its field named" {
+  (name, text) = each(
+    ("charge", "149.99999999999997"),
+    ("charge", "250.00000000000003"),
+    ("first_crack", "3m59.999999s"),
+    ("first_crack", "14m0.000001s"),
+    ("development", "19"),
+    ("development", "321"),
+    ("end", "180.0"),
+    ("end", "240.2"),
+  )
+
+  expect read_with(name, text) fails Refusal { field, reason: :out_of_bounds(..) } and field == name
+}
+
+test "any temperature is kept as it is or refused, and never pulled into range" (charge: F64) {
+  if 150.0 <= charge <= 250.0 {
+    expect read_with("charge", "{charge}").charge == charge
+  } else {
+    expect read_with("charge", "{charge}") fails Refusal { field: "charge", .. }
+  }
+}
+
+test "a refusal says what was wrong" {
+  expect complaint("charge", "912.5") == "charge: 912.5 is outside its bounds, 150 to 250"
+  expect complaint("first_crack", "1h") == "first_crack: 3600s is outside its bounds, 240s to 840s"
+  expect complaint("charge", "NaN") == `charge: "NaN" isn't a number`
+  expect complaint("charge", "1e999") == `charge: "1e999" isn't a number`
+  expect complaint("first_crack", "9:30") == `first_crack: "9:30" isn't a duration, such as 9m30s`
+  expect complaint("development", "95.5") == `development: "95.5" isn't a whole number`
+  expect complaint("end", "240.14") == `end: "240.14" isn't a number with at most 1 decimal place`
+  expect complaint("origin", "mars") == `origin: "mars" isn't one of brazil, ethiopia, kenya`
+  expect complaint("is_decaf", "half") == `is_decaf: "half" isn't yes or no`
+  expect complaint("origin", " ") == "origin: has no value"
+}
+
+test "spaces, capitals and other names do no harm" {
+  expect read_with("origin", " Kenya ").origin == :kenya
+  expect read_with("is_decaf", each("YES", "True", "1")).is_decaf
+  expect not read_with("is_decaf", each("No", "FALSE", "0")).is_decaf
+  expect read_with("roaster", "Ann") == Roast {}
+}
+
+test "each field has to be given once, even if it has a default" {
+  cells = cells_of(Roast {})
+  expect read_roast<Roast>(cells[1..]) fails Refusal { field: "charge", reason: :missing }
+  expect read_roast<Roast>(cells + [cells[3]]) fails Refusal { field: "end", reason: :repeated }
+}
+
+test "of several bad fields, the first in the record is named" {
+  cells: List<(Text, Text)> = [("development", "0"), ("first_crack", "0s"), ("charge", "200")]
+  expect read_roast<Roast>(cells) fails Refusal { field: "first_crack", .. }
+}
+
+type Share = F64 where 0.0 < it <= 1.0, "can't be zero"
+
+data Timing { gas: Share, crack: F64, drop: F64 }
+  where 0.0 <= crack <= 900.0, 0.0 <= drop < 900.0, crack <= drop
+
+fn timing_complaint(gas: Str, crack: Str, drop: Str) -> Text {
+  _ = read_roast<Timing>([("gas", gas), ("crack", crack), ("drop", drop)]) catch e { return "{e}" }
+  "none"
+}
+
+test "open ends and a record's own rules are kept too" {
+  expect timing_complaint("1", "500", "600") == "none"
+  expect timing_complaint("0", "500", "600") == `gas: breaks the rule "can't be zero"`
+  expect timing_complaint("1", "901", "600") == "crack: 901 is outside its bounds, 0 to 900"
+  expect timing_complaint("1", "500", "900") == `drop: breaks the rule "0.0 <= drop < 900.0"`
+  expect timing_complaint("1", "700", "600") == `Timing: breaks the rule "crack <= drop"`
+}
+
+// An F64 can't tell this bound from the next whole number.
+data Huge { count: Int } where 0 <= count <= 9_007_199_254_740_992
+
+test "a bound holds even where a float can't resolve it" {
+  expect encode(read_roast<Huge>([("count", "9007199254740992")])) == [1.0]
+  expect read_roast<Huge>([("count", "9007199254740993")]) fails Refusal { field: "count", .. }
+}
+
+type Grade = aa | aA
+data Lot { grade: Grade }
+
+test "options that differ only in their capitals are told apart" {
+  grade = each(Grade.all)
+  expect read_roast<Lot>([("grade", grade.name)]).grade == grade
+}
