@@ -1,0 +1,68 @@
+test "a chance follows the logistic curve" {
+  expect chance_of(0.0) == 0.5
+  expect chance_of(F64(3.0).ln()).is_near(0.75, 1e-15)
+  expect chance_of(-F64(9.0).ln()).is_near(0.1, 1e-15)
+}
+
+test "extreme log odds stop just short of certainty" {
+  log_odds = each(37.0, 710.0, 1e300, F64.infinity())
+  expect chance_of(log_odds) == F64(1.0).nextafter(0.0)
+  expect 0.0 < chance_of(-log_odds) < 2e-16
+}
+
+test "a system of equations is solved" {
+  answer = solve([[4.0], [2.0, 10.0], [-2.0, 2.0, 6.0]], [2.0, 28.0, 20.0])
+  expect answer == [1.0, 2.0, 3.0]
+}
+
+test "with no columns, the intercept gives the share that passed" {
+  found = fit([true, true, false, true].map(passed => Example { columns: [], passed }))
+  expect found.intercept.is_near(F64(3.0).ln(), 1e-9)
+}
+
+// The loss is convex, so a fit is the best one exactly if every slope is 0 there.
+fn expect_best_fit(examples: [Example]) {
+  found = fit(examples)
+  var intercept_slope = 0.0, slopes = copy found.weights
+  for example in examples {
+    var log_odds = found.intercept
+    for at, column in example.columns { log_odds += found.weights[at] * column }
+    excess = (1.0 + (log_odds / 2.0).tanh()) / 2.0 - (if example.passed { 1.0 } else { 0.0 })
+    intercept_slope += excess
+    for at, column in example.columns { slopes[at] += excess * column }
+  }
+
+  for slope in slopes + [intercept_slope] { expect slope.abs() <= 1e-7 }
+}
+
+type Column = F64 where -100.0 <= it <= 100.0
+data Drawn { columns: [Column; 3], passed: Bool }
+
+test "any examples get their best fit" (
+  passing: [Column; 3],
+  failing: [Column; 3],
+  more: List<Drawn>,
+) {
+  all = more + [Drawn { columns: passing, passed: true }, Drawn { columns: failing, passed: false }]
+  expect_best_fit(all.map(drawn => Example {
+    columns: drawn.columns.map(x => F64(x)),
+    passed: drawn.passed,
+  }))
+}
+
+test "outcomes that redundant columns tell apart perfectly still have a best fit" {
+  first_pass = each(1, 500, 999)
+  size = each(1e-6, 1.0, 100.0)
+  expect_best_fit(List.filled_by(1000, at => {
+    column = size * F64(at - 500) / 500.0
+    Example { columns: [column, column, 1.0, 0.0], passed: at >= first_pass }
+  }))
+}
+
+test "a step that would overshoot is shortened" {
+  examples = [Example { columns: [], passed: true }, Example { columns: [], passed: false }]
+  far = Fit { intercept: 10.0, weights: [] }
+  (step, gain) = newton_step(examples, far)
+  expect far.moved(step, 1.0).loss(examples) > far.loss(examples)
+  expect far.moved(step, step_length(examples, far, step, gain)).loss(examples) < far.loss(examples)
+}
