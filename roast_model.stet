@@ -5,10 +5,50 @@ pub module
 part records
 
 import ./encoding
+import ./regression { Example }
+import ./scoring { Scorer }
 
 pub type Refusal = encoding.Refusal
 pub type Reason = encoding.Reason
 pub type Bounds = encoding.Bounds
+pub type Prediction = scoring.Prediction
+pub type Push = scoring.Push
+
+// A logged batch: how it was roasted, and whether the cupping panel passed it.
+pub data Batch<R> { roast: R, passed: Bool }
+
+// What was learned from batches of R.
+pub type Model<R> { scorer: Scorer }
+
+// Logs can only show what makes a roast fail if they have both outcomes.
+pub type CannotTrain = no_batches | none_passed | none_failed
+
+CannotTrain is Shown {
+  fn text(self) -> Text {
+    match self {
+      :no_batches => "there are no batches to learn from"
+      :none_passed => "no batch passed, so there's nothing to compare the failures with"
+      :none_failed => "no batch failed, so there's no failure to learn from"
+    }
+  }
+}
+
+// Fits a logistic regression to the batches. The same batches always give the same model.
+pub fn train<R: record of Setting>(batches: [Batch<R>]) -> Model<R> fails CannotTrain {
+  if batches.is_empty() { fail :no_batches }
+  if not batches.any(batch => batch.passed) { fail :none_passed }
+  if batches.all(batch => batch.passed) { fail :none_failed }
+
+  examples = batches.map(batch => Example { columns: encode(batch.roast), passed: batch.passed })
+  Model { scorer: Scorer.learn(fields_of<R>, examples) }
+}
+
+// Returns the chance that a planned roast passes, and how far each field pushed it.
+pub fn Model.predict<R: record of Setting>(self, plan: R) -> Prediction {
+  claim 0.0 < result.chance < 1.0
+
+  @scorer.predict(fields_of<R>, encoding.encode(fields_of<R>, values_of(plan)))
+}
 
 // Makes a roast from pairs of a field's name and its value as text, such as a form or a sensor
 // gives. It refuses the first field that's missing, unreadable or out of bounds. Other names are

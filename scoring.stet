@@ -1,0 +1,97 @@
+// Learns what each encoded column does to the odds of a pass, and scores a planned roast by that.
+
+import ./encoding { Field }
+import ./regression { Example, chance_of }
+
+// The penalty keeps a fit far inside this range. It's here to show that no score can be NaN.
+type Weight = F64 where -1e12 <= it <= 1e12
+
+// A column adds `weight * (its value - average)` to the log odds of a pass.
+type Term { weight: Weight, average: F64 } where 0.0 <= average <= 1.0
+
+// There's a list of terms for each field. The baseline is the log odds of the average batch.
+pub type Scorer { baseline: Weight, terms: List<List<Term>> }
+
+// `log_odds` is what a field added to the log odds of a pass, compared with the average logged
+// batch. So a push of -0.7 about halves the odds, and one of 0.7 about doubles them.
+pub data Push { field: Text, log_odds: F64 }
+
+// The pushes are in the order of the record's fields. With `baseline`, the log odds of the average
+// logged batch, they add up to the log odds of `chance`.
+pub data Prediction { chance: F64, baseline: F64, pushes: List<Push> }
+
+// A number that hardly varied in the logs is treated as if it had varied by this share of its
+// range. Otherwise a fluke in its last digit would decide every plan that moved it.
+const least_spread = 0.01
+
+// Each example has the columns of all the fields, end to end.
+pub fn Scorer.learn(fields: [Field], take examples: List<Example>) -> Scorer {
+  count = F64(examples.size)
+  is_number = fields.flat_map(field => List.filled(field.width(), field.kind is :number(_)))
+  averages = List.filled_by(is_number.size, at => examples.sum(each => each.columns[at]) / count)
+
+  // The fit penalizes large weights. A number is measured by its spread for that, or else generous
+  // bounds would squeeze its values together, and the penalty would hide its effect.
+  spreads = List.filled_by(is_number.size, at => {
+    if not is_number[at] { return 1.0 }
+    variance = examples.sum(each => (each.columns[at] - averages[at]).powi(2)) / count
+    max(variance.sqrt(), least_spread)
+  })
+
+  for edit example in examples {
+    for at, edit column in example.columns { column = (column - averages[at]) / spreads[at] }
+  }
+
+  fit = regression.fit(examples)
+  var terms = List<List<Term>>(), first = 0
+  for field in fields {
+    terms.push(List.filled_by(field.width(), offset => {
+      at = first + offset
+      Term { weight: fit.weights[at] / spreads[at], average: averages[at] }
+    }))
+
+    first += field.width()
+  }
+
+  Scorer { baseline: fit.intercept, terms }
+}
+
+// `columns` has a list for each field, as `encoding.encode` returns them.
+pub fn Scorer.predict(self, fields: [Field], columns: [List<F64>]) -> Prediction {
+  require fields.size == @terms.size, columns.size == @terms.size
+  require every own in columns {
+    every column in own { 0.0 <= column <= 1.0 }
+  }
+
+  claim 0.0 < result.chance < 1.0
+  claim result.pushes.size == fields.size
+  claim every at, push in result.pushes {
+    push.field == fields[at].name and push.log_odds.is_finite()
+  }
+
+  var pushes = List<Push>(), log_odds: F64 = @baseline
+  for at, field in fields {
+    invariant not log_odds.is_nan()
+
+    push = push_of(@terms[at], columns[at])
+    pushes.push(Push { field: field.name, log_odds: push })
+    log_odds += push
+  }
+
+  Prediction { chance: chance_of(log_odds), baseline: @baseline, pushes }
+}
+
+fn push_of(terms: [Term], columns: [F64]) -> F64 {
+  require columns.size == terms.size, every column in columns { 0.0 <= column <= 1.0 }
+
+  claim result.is_finite()
+
+  var push = 0.0
+  for at, term in terms {
+    invariant push.abs() <= F64(at) * 1e13
+
+    push += term.weight * (columns[at] - term.average)
+  }
+
+  push
+}
