@@ -176,6 +176,13 @@ fn field_from(name: Str, declared: Declared) -> Field {
     fail Refused { message: "A roast's fields need names, so it can't be a tuple." }
   }
 
+  // A model that was given the outcome would learn to copy it, and nothing else.
+  if name == outcome_column {
+    fail Refused {
+      message: "`{name}` is what's predicted, so it belongs in the Batch and not in its roast.",
+    }
+  }
+
   match declared {
     :choice(options) => Field { name, kind: :choice(options) }
     :number(ranges, unit) => Field { name, kind: :number(tightest_bounds(name, ranges, unit)) }

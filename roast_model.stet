@@ -2,7 +2,7 @@
 
 pub module
 
-part records
+part records, logs
 
 import ./encoding
 import ./regression { Example }

@@ -8,6 +8,7 @@ data Unbounded { charge: F64 }
 data HalfBounded { is_decaf: Bool, grams: Positive }
 data Fixed { fan: Seven }
 data Overflowing { charge: Vast }
+data Leaky { is_decaf: Bool, passed: Bool }
 
 fn complaint<R: record of Setting>() -> Text {
   _ = describe<R>() catch e { return e.message }
@@ -20,4 +21,8 @@ test "a record that can't be scaled is refused, with the field named" {
   expect complaint<Fixed>().starts_with("`fan` can't be scaled")
   expect complaint<Overflowing>().starts_with("`charge` can't be scaled")
   expect complaint<(Bool, Bool)>().contains("can't be a tuple")
+}
+
+test "the outcome can't be one of the settings" {
+  expect complaint<Leaky>().starts_with("`passed` is what's predicted")
 }

@@ -1,0 +1,75 @@
+import csv
+import roast_model { Batch, Refusal, RefusedLine, read_log, read_log_skipping }
+import ./sample { Charge, Origin }
+
+data Roast { charge: Charge, origin: Origin }
+
+const glitchy = """
+  charge,origin,passed
+  200,kenya,yes
+  912,kenya,yes
+
+  190,brazil,no
+  195,brazil,
+  """
+
+test "columns are found by name, and others are ignored" {
+  log =
+    "\u{feff}passed, origin ,note,charge\r\n yes,Kenya,\"thin, sour\", 201.5\r\nno,brazil,,150\r\n"
+  expect read_log<Roast>(log) == [
+    Batch { roast: Roast { charge: 201.5, origin: :kenya }, passed: true },
+    Batch { roast: Roast { charge: 150.0, origin: :brazil }, passed: false },
+  ]
+}
+
+test "a sensor glitch is refused with its line and its field" {
+  expect read_log<Roast>(glitchy) fails RefusedLine {
+    line: 3,
+    refusal: Refusal { field: "charge", reason: :out_of_bounds(..) },
+  }
+}
+
+test "each skipped line is reported" {
+  var reports = List<Text>()
+  batches = read_log_skipping<Roast>(glitchy, refused => reports.push("{refused}"))
+  expect batches.map(batch => F64(batch.roast.charge)) == [200.0, 190.0]
+  expect reports
+    == ["line 3: charge: 912 is outside its bounds, 150 to 250", "line 6: passed: has no value"]
+}
+
+test "every line is either kept as it was or reported" (rows: List<(u8, Origin, Bool)>) {
+  var log = "charge,origin,passed\n", kept = List<Batch<Roast>>(), bad_lines = List<Int>()
+  for at, (charge, origin, passed) in rows {
+    log.add("{charge},{origin},{passed}\n")
+    if 150 <= charge <= 250 {
+      kept.push(Batch { roast: Roast { charge: F64(charge), origin }, passed })
+    } else {
+      bad_lines.push(at + 2)
+    }
+  }
+
+  var reported = List<Int>()
+  expect read_log_skipping<Roast>(log, refused => reported.push(refused.line)) == kept
+  expect reported == bad_lines
+}
+
+test "a header that lacks a column fails the whole log" {
+  (log, name) =
+    each(("charge,passed\n200,yes", "origin"), ("origin,charge", "passed"), ("", "charge"))
+  expect read_log_skipping<Roast>(log, _ => {}) fails RefusedLine { line: 1, refusal }
+    and refusal == Refusal { field: name, reason: :missing }
+}
+
+test "text that isn't CSV fails the whole log" {
+  log = "charge,origin,passed\n200,5,kenya,yes\n"
+  expect read_log_skipping<Roast>(log, _ => {}) fails csv.ParseError {
+    line: 2,
+    kind: :wrong_cell_count,
+  }
+}
+
+test "no text makes the reader panic" (text: Text) {
+  _ = read_log_skipping<Roast>("charge,origin,passed\n{text}", _ => {}) catch csv.ParseError(_) {
+    return
+  }
+}
