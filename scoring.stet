@@ -18,7 +18,32 @@ pub data Push { field: Text, log_odds: F64 }
 
 // The pushes are in the order of the record's fields. With `baseline`, the log odds of the average
 // logged batch, they add up to the log odds of `chance`.
-pub data Prediction { chance: F64, baseline: F64, pushes: List<Push> }
+pub data Prediction { chance: F64, baseline: F64, pushes: List<Push> } where baseline.is_finite()
+
+// Lists the pushes from the most harmful to the most helpful.
+Prediction is Shown {
+  fn text(self) -> Text {
+    var out =
+      "chance of a pass: {percent(@chance)} (the average batch: {percent(chance_of(@baseline))})"
+    for push in @pushes.sorted_by(push => push.log_odds) {
+      out.add("\n  {signed(push.log_odds).pad_start(6)}  {push.field}")
+    }
+
+    out
+  }
+}
+
+// Rounding mustn't show a certainty that the model doesn't have.
+fn percent(chance: F64) -> Text {
+  if chance < 0.001 { return "under 0.1%" }
+  if chance > 0.999 { return "over 99.9%" }
+  "{(100.0 * chance).to_fixed(1)}%"
+}
+
+fn signed(number: F64) -> Text {
+  digits = number.abs().to_fixed(2)
+  if digits == "0.00" { digits } else if number < 0.0 { "-{digits}" } else { "+{digits}" }
+}
 
 // A number that hardly varied in the logs is treated as if it had varied by this share of its
 // range. Otherwise a fluke in its last digit would decide every plan that moved it.
