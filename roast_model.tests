@@ -1,5 +1,3 @@
-import type_parts { Refused }
-
 type Positive = Int where it >= 1
 type Seven = Int where 7 <= it <= 7
 type Vast = F64 where -1e308 <= it <= 1e308
