@@ -3,6 +3,10 @@
 ## Open questions
 - SPEC.md gives no bounds, origins or processes. So the package has none of its own, and each
   program declares its record.
+- SPEC.md has the log record hold the panel's verdict. A planned roast has none yet, so the declared
+  record holds only the settings, and a `Batch` pairs it with `passed`.
+- SPEC.md doesn't say what a push is measured from. It's the average logged batch, whose numbers are
+  the logs' means and whose choices are mixed as in the logs. Its chance isn't the logs' pass rate.
 
 ## What must always hold
 1. Every scaled number lies between 0 and 1.
@@ -12,3 +16,21 @@
 4. Every predicted chance is strictly between 0 and 1.
 5. The pushes explain the whole prediction: with the baseline, they add up to it.
 6. No logged batch is left out of training without my being told.
+
+## Other rules
+- Training penalizes half the sum of the squared weights, so that a few batches can't give an
+  extreme answer. For that, a number is measured by its standard deviation in the logs, or by 1% of
+  its range if that's more. So wider bounds change no prediction until they're 100 deviations wide.
+- A field that never varied in the logs has no push. An option that never occurred counts as the
+  plain average of those that did.
+- A chance stays at least 2^-53 from 0 and from 1. Beyond 0.1% and 99.9%, it's shown as "under 0.1%"
+  or "over 99.9%".
+- Of several bounds on one field, the tightest apply. A value on an open end is refused.
+- Of several fields that are unreadable or out of bounds, the first in the record is named. A broken
+  rule of the record that isn't a range, such as `crack <= drop`, is refused under the record's name.
+- Every field has to be given once, even if it has a default. An empty cell is a missing value.
+- Spaces around a cell or a column's name are ignored, and so are columns that aren't fields.
+- A duration needs its units, since `9:30` could be minutes or hours. A Decimal with too many places
+  is refused, and not rounded.
+- A log that lacks a column or isn't valid CSV fails as a whole, even when lines may be skipped.
+- A record doesn't build if it has a field called `passed`, or a number whose bounds are equal.

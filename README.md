@@ -1,3 +1,103 @@
 # roast_model
 
-A Stet package that learns from a roastery's logs which roasts pass the cupping panel.
+A Stet package that learns from a roastery's logs which roasts pass the cupping panel. You declare
+a record with bounds on its numbers. The package scales each number by those bounds, gives each
+option of a choice its own column, and fits a logistic regression. It then gives the chance that a
+planned roast passes, and how far each field pushed it. A value that's out of bounds is refused,
+with its field named.
+
+Add it to a program with `stet add PATH_TO_THIS_FOLDER local/roast_model`.
+
+```stet
+import local/roast_model
+
+type Celsius = F64 where 100.0 <= it <= 260.0
+type Development = Duration where 0s <= it <= 6m
+type Process = washed | natural
+
+data Roast { charge: Celsius, development: Development, process: Process }
+
+const log = """
+  charge,development,process,passed
+  196,1m45s,washed,yes
+  199,1m35s,natural,yes
+  201,1m50s,washed,yes
+  912,1m30s,washed,yes
+  210,1m10s,natural,no
+  214,1m25s,washed,no
+  """
+
+fn main() {
+  batches = roast_model.read_log_skipping<Roast>(log, refused => Console.print("Skipped {refused}"))
+  model = roast_model.train(batches)
+
+  plan = roast_model.read_roast<Roast>([
+    ("charge", "212"),
+    ("development", "1m40s"),
+    ("process", "natural"),
+  ])
+
+  Console.print("{model.predict(plan)}")
+}
+```
+```
+Skipped line 5: charge: 912 is outside its bounds, 100 to 260
+chance of a pass: 48.1% (the average batch: 63.9%)
+   -1.02  charge
+   +0.01  process
+   +0.36  development
+```
+A push is what a field adds to the log odds of a pass, compared with the average logged batch. So
+-0.7 about halves the odds, and +0.7 about doubles them. demo/main.stet is a fuller program, with
+all six of a roastery's fields and a made-up log. Run it with `stet run demo/main.stet`.
+
+## Calls
+
+| Call | What it does |
+|-|-|
+| `read_roast<R>(cells)` | Makes a roast from names and texts, or fails with a `Refusal { field, reason }`. |
+| `read_log<R>(csv)` | Reads a `Batch { roast, passed }` from each line. It fails at the first `RefusedLine { line, refusal }`. |
+| `read_log_skipping<R>(csv, report)` | Reports each refused line, and goes on without it. |
+| `train(batches)` | Returns a `Model<R>`. It fails unless some batches passed and some failed. |
+| `model.predict(plan)` | Returns a `Prediction { chance, baseline, pushes }`, with a `Push { field, log_odds }` for each field. |
+| `encode(roast)`, `column_names<R>()` | Return a roast's columns, and their names. |
+
+Put values from a sensor or a form through `read_roast`, as the example does. A `Roast` can't hold
+a value that's out of bounds, so writing one straight into `Roast { … }` panics.
+
+## Your record
+
+Declare it with `data`. A log is comma-separated, with a column for each field and one called `passed`.
+
+| A field's type | In a log |
+|-|-|
+| `F64`, `Int` or a `Decimal`, with bounds | `201.5`, `95` |
+| `Duration`, with bounds | `9m30s`, `570s` |
+| A variant whose cases hold nothing | `washed`, `Washed` |
+| `Bool`, as `passed` is | `yes` and `no`, `true` and `false`, or `1` and `0` |
+
+Bounds can be on the field's type, or on the record, as in `where 0 <= fan <= 9, 0 <= gas <= 100`.
+Give each range a condition of its own. If a number lacks a bound, the program doesn't build.
+
+The model is linear, so to it more of a setting is always better or always worse. It can't see a
+sweet spot, with failures on both sides. Trust it most near the settings that you've logged.
+
+## What's proved
+
+- A number within its bounds is scaled to between 0 and 1. Its lower bound gives 0, and its upper
+  bound 1.
+- Each choice is encoded as a 1 in the chosen option's column, and 0 in its others.
+- The bounds check refuses a number exactly when it's outside its field's bounds, and the refusal
+  names that field.
+- Every predicted chance is strictly between 0 and 1, and each field gets one finite push.
+
+## What's only tested, or checked at run time
+
+- Finding the bounds and options in your record, putting each cell through the bounds check, and
+  joining the fields' columns are tested. So are the scaled values between the two ends.
+- Your record's own `where` is checked on every roast that's read, which covers open ends and rules
+  about several fields.
+- Tests show that training finds the best fit and recovers the chances behind simulated logs, that
+  the pushes add up to the prediction, and that each line of a log is kept or reported. That the
+  learned weights are finite is checked whenever a model is trained.
+- A script reads and learns from logs of a million batches, which takes a few seconds for each.
