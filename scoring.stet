@@ -96,6 +96,7 @@ pub fn Scorer.predict(self, fields: [Field], columns: [List<F64>]) -> Prediction
 
   var pushes = List<Push>(), log_odds: F64 = @baseline
   for at, field in fields {
+    // A sum of finite pushes is never NaN, which is all that `chance_of` needs.
     invariant not log_odds.is_nan()
 
     push = push_of(@terms[at], columns[at])
