@@ -1,5 +1,5 @@
 import roast_model { Refusal, encode, read_roast }
-import ./sample { Roast }
+import ./sample { Charge, Roast }
 
 fn cells_of(roast: Roast) -> List<(Text, Text)> {
   [
@@ -112,4 +112,27 @@ data Lot { grade: Grade }
 test "options that differ only in their capitals are told apart" {
   grade = each(Grade.all)
   expect read_roast<Lot>([("grade", grade.name)]).grade == grade
+}
+
+data Drop { end: Charge, end_probe: Charge }
+
+test "a field whose name starts with another's gets its own value" {
+  cells: List<(Text, Text)> = [("end_probe", "160"), ("end", "240")]
+  expect read_roast<Drop>(cells) == Drop { end: 240.0, end_probe: 160.0 }
+  expect read_roast<Drop>(cells[..1]) fails Refusal { field: "end", reason: :missing }
+  expect read_roast<Drop>(cells[1..]) fails Refusal { field: "end_probe", reason: :missing }
+}
+
+test "a name that's only like a field's isn't that field" {
+  name = each("charge_target", "pre_charge", "char", "harge", "Charge", "")
+  expect read_with(name, "160") == Roast {}
+  expect read_roast<Roast>(cells_of(Roast {})[1..] + [(name, "160")]) fails Refusal {
+    field: "charge",
+    reason: :missing,
+  }
+}
+
+test "an option is matched as a whole word" {
+  expect read_with("origin", each("ken", "kenyan", "enya")) fails Refusal { field: "origin", .. }
+  expect read_with("is_decaf", each("y", "yess", "10")) fails Refusal { field: "is_decaf", .. }
 }
