@@ -29,8 +29,10 @@
 - Of several fields that are unreadable or out of bounds, the first in the record is named. A broken
   rule of the record that isn't a range, such as `crack <= drop`, is refused under the record's name.
 - Every field has to be given once, even if it has a default. An empty cell is a missing value.
-- Spaces around a cell or a column's name are ignored, and so are columns that aren't fields.
+- Spaces around a cell or a column's name are ignored, and so are columns that aren't fields, even
+  if they share a name. Otherwise a name has to match its field's exactly.
 - A duration needs its units, since `9:30` could be minutes or hours. A Decimal with too many places
   is refused, and not rounded.
-- A log that lacks a column or isn't valid CSV fails as a whole, even when lines may be skipped.
+- A log fails as a whole, even when lines may be skipped, if its header lacks or repeats a field or
+  `passed`, if a line has more or fewer cells than the header, or if it isn't valid CSV.
 - A record doesn't build if it has a field called `passed`, or a number whose bounds are equal.

@@ -22,22 +22,24 @@ pub fn read_log<R: Owned + record of Setting>(text: Str) -> List<Batch<R>>
 }
 
 // Like `read_log`, but passes each refused line to `report`, and goes on without that batch. It
-// still fails if the header lacks a column, or the text isn't CSV.
+// still fails if the header lacks or repeats a column that's needed, or the text isn't CSV.
 pub fn read_log_skipping<R: Owned + record of Setting, E>(
   text: Str,
   report: fn(RefusedLine) fails E,
 ) -> List<Batch<R>> fails E | RefusedLine | csv.ParseError {
-  var reader = csv.named_reader(text, ',')
-  reader.rename_columns(name => name.trim())
-  for name in fields_of<R>.map(field => field.name) + [outcome_column] {
-    if not reader.names.has(name) {
-      fail RefusedLine { line: reader.line, refusal: Refusal { field: name, reason: :missing } }
-    }
-  }
+  // csv.named_reader would refuse any repeated name, even that of a column which is ignored.
+  var reader = csv.reader(text, ',')
+  header: List<Text> = if reader.next() { reader.row.map(name => name.trim()) } else { [] }
+  layout = layout_of<R>(header) catch refusal { fail RefusedLine { line: reader.line, refusal } }
 
   var batches = List<Batch<R>>()
   while reader.next() {
-    batch = batch_from<R>(reader) catch refusal {
+    // With a cell too many or too few, a value could be taken for its neighbor's.
+    if reader.row.size != header.size {
+      fail csv.ParseError { line: reader.line, kind: :wrong_cell_count }
+    }
+
+    batch = batch_from<R>(reader.row, layout) catch refusal {
       report(RefusedLine { line: reader.line, refusal })
       continue
     }
@@ -48,13 +50,19 @@ pub fn read_log_skipping<R: Owned + record of Setting, E>(
   batches
 }
 
-fn batch_from<R: Owned + record of Setting>(reader: csv.Reader) -> Batch<R> {
-  Batch {
-    roast: record_from<R>(name => cell_in(reader, name)),
-    passed: read_bool(outcome_column, cell_in(reader, outcome_column).trim()),
+// Which of a log's columns has each field, in the record's order, and which has the outcome.
+data Layout { fields: List<Size>, outcome: Size }
+
+fn layout_of<R: record of Setting>(header: [Text]) -> Layout {
+  Layout {
+    fields: fields_of<R>.map(field => position_of(field.name, header)),
+    outcome: position_of(outcome_column, header),
   }
 }
 
-fn cell_in(reader: csv.Reader, name: Str) -> Str {
-  reader.get(name) else panic("the header has every column")
+fn batch_from<R: Owned + record of Setting>(row: [Text], layout: Layout) -> Batch<R> {
+  Batch {
+    roast: record_from<R>(at => row[layout.fields[at]]),
+    passed: read_bool(outcome_column, row[layout.outcome].trim()),
+  }
 }

@@ -219,10 +219,17 @@ fn values_of<R: record of Setting>(roast: R) -> List<Value> {
   values
 }
 
-// `cell_of` is asked for each field's text, by the field's name.
-fn record_from<R: Owned + record of Setting>(cell_of: fn(Str) -> Text fails Refusal) -> R {
+// Finds a field among the names that were given, where it has to be exactly once.
+fn position_of(field: Str, names: [Text]) -> Size {
+  at = names.find_where(name => name == field) else fail Refusal { field, reason: :missing }
+  if names[at + 1..].any(name => name == field) { fail Refusal { field, reason: :repeated } }
+  at
+}
+
+// `cell_of` is asked for each field's text, by the field's position in the record.
+fn record_from<R: Owned + record of Setting>(cell_of: fn(Size) -> Text fails Refusal) -> R {
   (R {
-    for part<F> => F.read(fields_of<R>[part.index], cell_of(part.name).trim())
+    for part<F> => F.read(fields_of<R>[part.index], cell_of(part.index).trim())
   }) catch Unmet(unmet) {
     rule = R.facts.rules[unmet.rule]
     fail broken(rule.range?.part else R.facts.name, rule)

@@ -54,11 +54,8 @@ pub fn Model.predict<R: record of Setting>(self, plan: R) -> Prediction {
 // gives. It refuses the first field that's missing, unreadable or out of bounds. Other names are
 // ignored.
 pub fn read_roast<R: Owned + record of Setting>(cells: [(Text, Text)]) -> R fails Refusal {
-  record_from<R>(name => match cells.filter(cell => cell.0 == name) {
-    [cell] => cell.1
-    [] => fail Refusal { field: name, reason: :missing }
-    else => fail Refusal { field: name, reason: :repeated }
-  })
+  names = cells.map(cell => cell.0)
+  record_from<R>(at => cells[position_of(fields_of<R>[at].name, names)].1)
 }
 
 // Returns the roast as a model sees it. Each number is scaled from 0 at its lower bound to 1 at its

@@ -22,6 +22,13 @@ test "columns are found by name, and others are ignored" {
   ]
 }
 
+test "columns that aren't fields may share a name, have none, or resemble a field" {
+  log =
+    "note,charge_target,charge,note,,origin, note ,,passed_by,passed\na,160,200,b,,kenya,c,,no,yes"
+  expect read_log<Roast>(log)
+    == [Batch { roast: Roast { charge: 200.0, origin: :kenya }, passed: true }]
+}
+
 test "a sensor glitch is refused with its line and its field" {
   expect read_log<Roast>(glitchy) fails RefusedLine {
     line: 3,
@@ -58,6 +65,26 @@ test "a header that lacks a column fails the whole log" {
     each(("charge,passed\n200,yes", "origin"), ("origin,charge", "passed"), ("", "charge"))
   expect read_log_skipping<Roast>(log, _ => {}) fails RefusedLine { line: 1, refusal }
     and refusal == Refusal { field: name, reason: :missing }
+}
+
+test "a header that repeats a field or the outcome fails the whole log" {
+  name = each("charge", "origin", "passed")
+  log = "\ncharge,origin,passed, {name}\n200,kenya,yes,200"
+  expect read_log_skipping<Roast>(log, _ => {}) fails RefusedLine { line: 2, refusal }
+    and refusal == Refusal { field: name, reason: :repeated }
+}
+
+test "a line that's too short fails the whole log, even if it has every field" {
+  log = "charge,origin,passed,note\n200,kenya,yes,\n{each("200,kenya,yes", "200")}\n"
+  expect read_log_skipping<Roast>(log, _ => {}) fails csv.ParseError {
+    line: 3,
+    kind: :wrong_cell_count,
+  }
+}
+
+test "an unclosed quote fails the whole log, and doesn't hide the lines after it" {
+  log = "charge,origin,passed,note\n200,kenya,yes,\"thin\n190,brazil,no,sour\n"
+  expect read_log_skipping<Roast>(log, _ => {}) fails csv.ParseError { kind: :unclosed_quote, .. }
 }
 
 test "text that isn't CSV fails the whole log" {
