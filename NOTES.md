@@ -36,3 +36,6 @@
 - A log fails as a whole, even when lines may be skipped, if its header lacks or repeats a field or
   `passed`, if a line has more or fewer cells than the header, or if it isn't valid CSV.
 - A record doesn't build if it has a field called `passed`, or a number whose bounds are equal.
+- Nor does it build if a condition, or a part of one, is about just one number and isn't a plain
+  range, since that may be a bound. A gap (`fan != 3`), a step (`fan % 5 == 0`) and a test for NaN
+  or infinity are allowed. A condition on several fields at once is never taken for a bound.

@@ -77,7 +77,13 @@ Declare it with `data`. A log is comma-separated, with a column for each field a
 | `Bool`, as `passed` is | `yes` and `no`, `true` and `false`, or `1` and `0` |
 
 Bounds can be on the field's type, or on the record, as in `where 0 <= fan <= 9, 0 <= gas <= 100`.
-Give each range a condition of its own. If a number lacks a bound, the program doesn't build.
+Give each range a condition of its own, and write out its ends, or name constants that do. The
+program doesn't build if a number lacks a bound, or has one in another form, such as `fan is 1..=5`,
+`fan <= 5 and gas <= 5`, `crack <= 9m + 30s` or `is_cool(charge)`. The error says which.
+
+You can also have steps and gaps, such as `fan % 5 == 0` and `fan != 3`, and rules about several
+fields, such as `crack <= drop`. They're enforced, but don't change the scaling. So don't put a
+bound inside a function that's given several fields, where the package can't see it.
 
 The model is linear, so to it more of a setting is always better or always worse. It can't see a
 sweet spot, with failures on both sides. Trust it most near the settings that you've logged.

@@ -4,6 +4,7 @@ part of roast_model
 
 import time
 import type_parts { End, Nothing, Range, Refused, Rule, Unmet }
+import ./conditions
 import ./encoding { Field, Value }
 
 // A type that a roast's field can have. A program's types meet this without saying so.
@@ -15,8 +16,8 @@ pub trait Setting reads, builds {
   else "A field has to be an Int, an F64, a Decimal or a Duration with bounds, a Bool, or a variant whose cases hold nothing."
 }
 
-// What a field's type says about it. A number may have several ranges, which all apply.
-type Declared = number(ranges: List<Range>, unit: Text) | choice(options: List<Text>)
+// What a field's type says about it. A number has the rules that may bound it, which all apply.
+type Declared = number(rules: List<Rule>, unit: Text) | choice(options: List<Text>)
 
 Int is Setting {
   fn declared() -> Declared { :number([], "") }
@@ -121,7 +122,7 @@ every variant of Nothing is Setting {
 
 every wrapper of Setting is Setting {
   fn declared() -> Declared {
-    for part<F> in Self { return F.declared().narrowed(Self.facts.rules, "") }
+    for part<F> in Self { return F.declared().narrowed(Self.facts.rules, "it", ["it"]) }
     panic("a wrapper has one part")
   }
 
@@ -148,20 +149,27 @@ fn broken(name: Str, rule: Rule) -> Refusal {
   Refusal { field: name, reason: :breaks_rule(rule.message else rule.source) }
 }
 
-// Adds the ranges that these rules give to `part`, which is a field's name, or "" for `it`.
-fn Declared.narrowed(take self, rules: [Rule], part: Str) -> Declared {
-  :number(ranges, unit) = self else return self
-  more = rules.filter_map(rule => rule.range).filter(range => range.part == part)
-  :number(ranges + more, unit)
+// Adds the rules that may bound `part`. It's one of `parts`, which are the names that they can use.
+fn Declared.narrowed(take self, rules: [Rule], part: Str, parts: [Text]) -> Declared {
+  :number(earlier, unit) = self else return self
+  more = rules.filter(rule => match rule.range {
+    some(range) => range.part == part or range.part.is_empty()
+    none => conditions.bounded_fields(rule.source, parts).has(part)
+  })
+
+  :number(earlier + more, unit)
 }
 
 // As this is a constant, a record that can't be encoded stops its program's build.
 const fields_of<R: record of Setting>: List<Field> = describe<R>()
 
 fn describe<R: record of Setting>() -> List<Field> {
+  var names = List<Text>()
+  for part in R { names.push(part.name) }
+
   var fields = List<Field>()
   for part<F> in R {
-    field = field_from(part.name, F.declared().narrowed(R.facts.rules, part.name)) catch e {
+    field = field_from(part.name, F.declared().narrowed(R.facts.rules, part.name, names)) catch e {
       fail Refused { message: e.message, at: part.place }
     }
 
@@ -185,7 +193,17 @@ fn field_from(name: Str, declared: Declared) -> Field {
 
   match declared {
     :choice(options) => Field { name, kind: :choice(options) }
-    :number(ranges, unit) => Field { name, kind: :number(tightest_bounds(name, ranges, unit)) }
+    :number(rules, unit) => {
+      ranges = rules.map(rule => range_of(name, rule))
+      Field { name, kind: :number(tightest_bounds(name, ranges, unit)) }
+    }
+  }
+}
+
+// If such a rule were passed over, the number would be scaled by wider bounds than it really has.
+fn range_of(name: Str, rule: Rule) -> Range {
+  rule.range else fail Refused {
+    message: "`{name}` may be bounded by `{rule.source}`, but that isn't a plain range. Give each range a condition of its own, with its ends written out, as in `where 0 <= fan <= 9, 0s <= crack <= 570s`.",
   }
 }
 

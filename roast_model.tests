@@ -24,3 +24,41 @@ test "a record that can't be scaled is refused, with the field named" {
 test "the outcome can't be one of the settings" {
   expect complaint<Leaky>().starts_with("`passed` is what's predicted")
 }
+
+type Dial = Int where 0 <= it <= 10
+type Time = Duration where 0s <= it <= 20m
+const late = 9m + 30s
+
+data Matched { x: Dial, y: Dial } where x is 1..=5
+data Joined { x: Dial, y: Dial } where x <= 5 and y <= 5
+data Chained { x: Dial, y: Dial } where x <= y <= 5
+data Computed { is_decaf: Bool, crack: Time } where crack <= late
+
+test "a bound that can't be read is refused, even if the field's type has wider ones" {
+  expect complaint<Matched>().starts_with("`x` may be bounded by `x is 1..=5`")
+  expect complaint<Joined>().starts_with("`x` may be bounded by `x <= 5 and y <= 5`")
+  expect complaint<Chained>().starts_with("`y` may be bounded by `x <= y <= 5`")
+  expect complaint<Computed>().starts_with("`crack` may be bounded by `crack <= late`")
+}
+
+type LowDial = Dial where it is 1..=5
+type Early = Time where it <= late
+type EarlyAndAfterFour = Early where it >= 4m
+
+data MatchedByType { x: Dial, y: LowDial }
+data ComputedByType { crack: EarlyAndAfterFour } where crack <= 15m
+
+test "so is one on the field's type, however deep" {
+  expect complaint<MatchedByType>().starts_with("`y` may be bounded by `it is 1..=5`")
+  expect complaint<ComputedByType>().starts_with("`crack` may be bounded by `it <= late`")
+}
+
+data Long { first_probe_temperature: Dial, second_probe_temperature: Dial, third: Dial }
+  where first_probe_temperature <= second_probe_temperature  // They're in order.
+    and second_probe_temperature <= first_probe_temperature + 1 + 1 + 1 + 1 + 1 + 1 + 1 + 1 + 1
+    and first_probe_temperature + second_probe_temperature + third <= 1 + 1 + 1 + 1 + 1 + 1 + 1
+    and third <= 5
+
+test "so is one at the end of a long condition" {
+  expect complaint<Long>().starts_with("`third` may be bounded")
+}

@@ -1,5 +1,5 @@
 import roast_model { Refusal, encode, read_roast }
-import ./sample { Charge, Roast }
+import ./sample { Charge, Origin, Roast }
 
 fn cells_of(roast: Roast) -> List<(Text, Text)> {
   [
@@ -135,4 +135,23 @@ test "a name that's only like a field's isn't that field" {
 test "an option is matched as a whole word" {
   expect read_with("origin", each("ken", "kenyan", "enya")) fails Refusal { field: "origin", .. }
   expect read_with("is_decaf", each("y", "yess", "10")) fails Refusal { field: "is_decaf", .. }
+}
+
+type Fan = Int where 0 <= it <= 100, it % 5 == 0
+type Gas = Int where 0 <= it <= 10
+
+data Stepped { fan: Fan, gas: Gas, origin: Origin }
+  where gas != 3, gas <= fan, origin != :kenya, if origin == :ethiopia { gas <= 5 }
+
+fn read_stepped(fan: Str, gas: Str, origin: Str) -> Stepped {
+  read_roast<Stepped>([("fan", fan), ("gas", gas), ("origin", origin)])
+}
+
+test "rules that aren't bounds are kept, and leave the scaling alone" {
+  expect encode(read_stepped("25", "10", "brazil")) == [0.25, 1.0, 1.0, 0.0, 0.0]
+  expect read_stepped("26", "10", "brazil") fails Refusal { field: "fan", reason: :breaks_rule(_) }
+
+  (fan, gas, origin) =
+    each(("25", "3", "brazil"), ("5", "6", "brazil"), ("25", "1", "kenya"), ("25", "6", "ethiopia"))
+  expect read_stepped(fan, gas, origin) fails Refusal { field: "Stepped", reason: :breaks_rule(_) }
 }

@@ -1,0 +1,135 @@
+// Spots a bound in the source of a `where` condition. The compiler only gives the ends of a plain
+// range. Any other condition is either a rule that can't matter to scaling, or may be a bound whose
+// value we can't learn, and only its source tells the two apart.
+
+// Returns the fields that `source` may put a bound on by themselves. A comparison of several
+// fields, such as `crack <= drop`, is no bound. Nor is a gap or a step, such as `fan != 3` or
+// `fan % 5 == 0`. Anything else that's said of just one field may be.
+pub fn bounded_fields(source: Str, fields: [Text]) -> List<Text> {
+  var bounded = List<Text>()
+  for demand in demands_of(tokens_of(source), false) {
+    named = demand.fields_named(fields)
+    if named is [first, ..] and named.all(name => name == first) {
+      if named.size > 1 or not demand.is_never_a_bound(first) { bounded.push_unique(first) }
+    }
+  }
+
+  bounded
+}
+
+// A part of a condition that has to be true by itself, or if it's negated, false.
+data Demand { tokens: List<Text>, is_negated: Bool }
+
+const comparisons: List<Text> = ["<", "<=", ">", ">=", "==", "!="]
+
+// The operators are tried from the loosest to the tightest.
+fn demands_of(tokens: [Text], is_negated: Bool) -> List<Demand> {
+  whole: List<Demand> = [Demand { tokens, is_negated }]
+
+  // An `and` in the test of an `if` doesn't join two demands.
+  if tokens is ["if", .., "}"] { return whole }
+
+  for joiner in ["or", "and"] {
+    parts = split_at(tokens, [joiner])
+    if parts.size > 1 {
+      needs_all = joiner == if is_negated { "or" } else { "and" }
+      return if needs_all { parts.flat_map(part => demands_of(part, is_negated)) } else { whole }
+    }
+  }
+
+  if tokens is ["not", ..] { return demands_of(tokens[1..], not is_negated) }
+  if tokens is ["(", .., ")"] and outside_brackets(tokens).is_empty() {
+    return demands_of(tokens[1..tokens.size - 1], is_negated)
+  }
+
+  // `0 <= crack <= drop` demands `0 <= crack` and `crack <= drop`.
+  sides = split_at(tokens, comparisons)
+  if is_negated or sides.size <= 2 { return whole }
+  signs = outside_brackets(tokens).map(at => tokens[at]).filter(token => comparisons.has(token))
+  List.filled_by(signs.size, at => {
+    Demand { tokens: sides[at] + [signs[at]] + sides[at + 1], is_negated }
+  })
+}
+
+// A name that's followed by a parenthesis is a function's, even if a field has it too.
+fn Demand.fields_named(self, fields: [Text]) -> List<Text> {
+  var named = List<Text>()
+  for at, token in @tokens {
+    if fields.has(token) and @tokens[at + 1..] is not ["(", ..] { named.push(token) }
+  }
+
+  named
+}
+
+fn Demand.is_never_a_bound(self, field: Text) -> Bool {
+  if @is_negated { return @tokens == [field, ".is_nan", "(", ")"] }
+  if @tokens == [field, ".is_finite", "(", ")"] { return true }
+  if split_at(@tokens, ["!="]) is [left, right] { return left == [field] or right == [field] }
+  split_at(@tokens, ["=="]) is [left, _]
+    and split_at(left, ["%"]) is [value, _]
+    and value.has(field)
+}
+
+// Splits at each of these operators that isn't inside brackets.
+fn split_at(tokens: [Text], operators: [Text]) -> List<List<Text>> {
+  var parts = List<List<Text>>(), start = 0
+  for at in outside_brackets(tokens) {
+    if operators.has(tokens[at]) {
+      parts.push(tokens[start..at])
+      start = at + 1
+    }
+  }
+
+  parts.push(tokens[start..])
+  parts
+}
+
+// Returns the positions of the tokens that aren't brackets, or inside any.
+fn outside_brackets(tokens: [Text]) -> List<Size> {
+  var positions = List<Size>(), depth = 0
+  for at, token in tokens {
+    match token {
+      "(" | "[" | "\{" => depth += 1
+      ")" | "]" | "}" => depth -= 1
+      else => if depth == 0 { positions.push(at) }
+    }
+  }
+
+  positions
+}
+
+// Both `@fan` and `self.fan` become `fan`.
+fn tokens_of(source: Str) -> List<Text> {
+  var tokens = List<Text>(), at = 0
+  while at < source.size {
+    end = token_end(source.bytes, at)
+    token = source.bytes[at..end].utf8_lossy()
+    at = end
+    if token.starts_with(".") and tokens is [.., "self"] {
+      tokens[tokens.size - 1] = token[1..]
+    } else if not token.is_blank() and token != "@" {
+      tokens.push(token)
+    }
+  }
+
+  tokens
+}
+
+const name_bytes = ascii_set_where(byte => byte.is_letter() or byte.is_digit() or byte == '_')
+const sign_bytes = ascii_set("<>=!")
+
+// A member keeps its dot and a case its colon, so that neither is taken for a field.
+fn token_end(source: [u8], start: Size) -> Size {
+  first = source[start]
+  if source[start..].starts_with("..") { return start + 2 }
+  if name_bytes.has(first) or first is '.' | ':' { return source.skip(start + 1, name_bytes) }
+  if sign_bytes.has(first) { return source.skip(start, sign_bytes) }
+  if first is not '"' | '\'' | '`' { return start + 1 }
+
+  var at = start + 1
+  while at < source.size and source[at] != first {
+    at += if source[at] == '\\' and first != '`' { 2 } else { 1 }
+  }
+
+  min(at + 1, source.size)
+}
