@@ -7,7 +7,10 @@ must only panic explicitly
 pub data Bounds { low: F64, high: F64, unit: Text = "" } where low < high, (high - low).is_finite()
 
 pub type Kind = number(Bounds) | choice(options: List<Text>)
-pub data Field { name: Text, kind: Kind }
+pub data Field { name: Text, kind: Kind, open_ends: List<OpenEnd> = [] }
+
+// A bound that's left out of its own range, and the rule that says so, as 0 is by `0.0 < gas`.
+pub data OpenEnd { number: F64, rule: Text }
 
 // An option is given by its position among its field's options.
 pub type Value = number(F64) | option(Int)
@@ -87,6 +90,13 @@ pub fn Field.check(self, number: F64) fails Refusal {
   if @kind is :number(bounds) and not bounds.has(number) {
     fail Refusal { field: @name, reason: :out_of_bounds(number, bounds) }
   }
+}
+
+// Returns the refusal for a value that's on one of this field's open ends.
+pub fn Field.open_end_refusal(self, value: Value) -> Refusal? {
+  :number(number) = value else return none
+  end = try @open_ends.first_where(end => end.number == number)
+  Refusal { field: @name, reason: :breaks_rule(end.rule) }
 }
 
 fn Field.encode(self, value: Value) -> List<F64> {

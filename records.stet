@@ -5,7 +5,7 @@ part of roast_model
 import time
 import type_parts { End, Nothing, Range, Refused, Rule, Unmet }
 import ./conditions
-import ./encoding { Field, Value }
+import ./encoding { Field, OpenEnd, Value }
 
 // A type that a roast's field can have. A program's types meet this without saying so.
 pub trait Setting reads, builds {
@@ -146,8 +146,10 @@ fn unreadable(name: Str, cell: Str, expected: Str) -> Refusal {
 }
 
 fn broken(name: Str, rule: Rule) -> Refusal {
-  Refusal { field: name, reason: :breaks_rule(rule.message else rule.source) }
+  Refusal { field: name, reason: :breaks_rule(wording_of(rule)) }
 }
+
+fn wording_of(rule: Rule) -> Text { rule.message else rule.source }
 
 // Adds the rules that may bound `part`. It's one of `parts`, which are the names that they can use.
 fn Declared.narrowed(take self, rules: [Rule], part: Str, parts: [Text]) -> Declared {
@@ -194,8 +196,8 @@ fn field_from(name: Str, declared: Declared) -> Field {
   match declared {
     :choice(options) => Field { name, kind: :choice(options) }
     :number(rules, unit) => {
-      ranges = rules.map(rule => range_of(name, rule))
-      Field { name, kind: :number(tightest_bounds(name, ranges, unit)) }
+      bounds = tightest_bounds(name, rules.map(rule => range_of(name, rule)), unit)
+      Field { name, kind: :number(bounds), open_ends: rules.flat_map(open_ends_of) }
     }
   }
 }
@@ -223,6 +225,14 @@ fn tightest_bounds(name: Str, ranges: [Range], unit: Str) -> Bounds {
   Bounds { low: lowest, high: highest, unit }
 }
 
+fn open_ends_of(rule: Rule) -> List<OpenEnd> {
+  range = rule.range else return []
+  [range.low, range.high]
+    .filter_map(end => end)
+    .filter(end => end.is_open)
+    .map(end => OpenEnd { number: number_at(end), rule: wording_of(rule) })
+}
+
 // A duration is counted in seconds, as its values are.
 fn number_at(end: End) -> F64 {
   words = end.words.replace("_", "")
@@ -246,10 +256,24 @@ fn position_of(field: Str, names: [Text]) -> Size {
 
 // `cell_of` is asked for each field's text, by the field's position in the record.
 fn record_from<R: Owned + record of Setting>(cell_of: fn(Size) -> Text fails Refusal) -> R {
+  // The record itself decides whether a value is on an open end, since a float can't tell some
+  // Decimals from one. But it only does that last, so this is kept to name the right field.
+  var on_open_end: Refusal? = none
+
   (R {
-    for part<F> => F.read(fields_of<R>[part.index], cell_of(part.index).trim())
-  }) catch Unmet(unmet) {
-    rule = R.facts.rules[unmet.rule]
-    fail broken(rule.range?.part else R.facts.name, rule)
+    for part<F> => {
+      field = fields_of<R>[part.index]
+      setting = F.read(field, cell_of(part.index).trim())
+      if on_open_end is none { on_open_end = field.open_end_refusal(setting.value()) }
+      setting
+    }
+  }) catch e {
+    fail on_open_end else match e {
+      Refusal(refusal) => refusal
+      Unmet(unmet) => {
+        rule = R.facts.rules[unmet.rule]
+        broken(rule.range?.part else R.facts.name, rule)
+      }
+    }
   }
 }

@@ -155,3 +155,27 @@ test "rules that aren't bounds are kept, and leave the scaling alone" {
     each(("25", "3", "brazil"), ("5", "6", "brazil"), ("25", "1", "kenya"), ("25", "6", "ethiopia"))
   expect read_stepped(fan, gas, origin) fails Refusal { field: "Stepped", reason: :breaks_rule(_) }
 }
+
+data Drum { speed: F64, rest: Duration, gas: Gas }
+  where speed <= rest.float_seconds(), 0s < rest <= 1m, 0.0 <= speed < 50.0
+
+fn drum_complaint(speed: Str, rest: Str, gas: Str) -> Text {
+  _ = read_roast<Drum>([("speed", speed), ("rest", rest), ("gas", gas)]) catch e { return "{e}" }
+  "none"
+}
+
+test "a value on an open end is named before a later field or another rule" {
+  expect drum_complaint("0", "1us", "5") == "none"
+  expect drum_complaint("1", "0s", "5") == `rest: breaks the rule "0s < rest <= 1m"`
+  expect drum_complaint("50", each("0s", "1m", "2m", "soon"), each("5", "11"))
+    == `speed: breaks the rule "0.0 <= speed < 50.0"`
+  expect drum_complaint("51", "0s", "5") == "speed: 51 is outside its bounds, 0 to 50"
+}
+
+type Fine = Decimal(18)
+data Sliver { share: Fine } where 0.0 < share < 1.0
+
+test "a value that a float can't tell from an open end is still accepted" {
+  expect read_roast<Sliver>([("share", "0.999999999999999999")]).share == 0.999999999999999999
+  expect read_roast<Sliver>([("share", "1")]) fails Refusal { field: "share", .. }
+}
