@@ -33,6 +33,8 @@ fn demands_of(tokens: [Text], is_negated: Bool) -> List<Demand> {
     parts = split_at(tokens, [joiner])
     if parts.size > 1 {
       needs_all = joiner == if is_negated { "or" } else { "and" }
+
+      // allow(may-not-terminate): each call gets fewer tokens, and it only runs in a build.
       return if needs_all { parts.flat_map(part => demands_of(part, is_negated)) } else { whole }
     }
   }

@@ -53,6 +53,13 @@ pub fn Bounds.scale(self, number: F64) -> F64 {
   (number - @low) / (@high - @low)
 }
 
+// A higher setting never looks like a lower one.
+pub proof fn scaling_keeps_order(bounds: Bounds, lower: F64, higher: F64) {
+  require bounds.low <= lower <= higher <= bounds.high
+
+  claim bounds.scale(lower) <= bounds.scale(higher)
+}
+
 // How many columns the field takes up.
 pub fn Field.width(self) -> Size {
   match @kind {
@@ -123,15 +130,48 @@ pub fn encode(fields: [Field], values: [Value]) -> List<List<F64>> {
   List.filled_by(fields.size, at => fields[at].encode(values[at]))
 }
 
-// A number has one column, from 0 to 1. A choice has a 1 in the chosen option's column, and 0 in
-// the others.
+// Returns the same columns, end to end.
+pub fn encode_row(fields: [Field], values: [Value]) -> List<F64> {
+  require values.size == fields.size, every at, field in fields { field.allows(values[at]) }
+
+  claim encodes_row(result, fields, values)
+
+  var row = List<F64>()
+  for at, field in fields {
+    invariant encodes_row(row, fields[..at], values[..at])
+
+    row.append(field.encode(values[at]))
+  }
+
+  row
+}
+
+// A number has one column, which says how far it is from its lower bound to its upper one. A choice
+// has a 1 in the chosen option's column, and 0 in the others.
 pub spec fn encodes(columns: [F64], field: Field, value: Value) -> Bool {
   match field.kind {
-    :number(_) => columns.size == 1 and 0.0 <= columns[0] <= 1.0
+    :number(Bounds { low, high, .. }) => columns.size == 1
+      and value is :number(number)
+      and columns[0] == (number - low) / (high - low)
+      and 0.0 <= columns[0] <= 1.0
     :choice(options) => columns.size == options.size
       and value is :option(chosen)
       and 0 <= chosen < columns.size
       and columns[chosen] == 1.0
       and every at, column in columns { at == chosen or column == 0.0 }
   }
+}
+
+// The row has each field's columns in turn, and nothing else.
+pub spec fn encodes_row(row: [F64], fields: [Field], values: [Value]) -> Bool {
+  decreases fields.size
+
+  if values.size != fields.size { return false }
+  if fields.size == 0 { return row.size == 0 }
+
+  last = fields.size - 1
+  start = row.size - if fields[last].kind is :choice(options) { options.size } else { 1 }
+  start >= 0
+    and encodes_row(row[..start], fields[..last], values[..last])
+    and encodes(row[start..], fields[last], values[last])
 }

@@ -61,7 +61,10 @@ pub fn read_roast<R: Owned + record of Setting>(cells: [(Text, Text)]) -> R fail
 // Returns the roast as a model sees it. Each number is scaled from 0 at its lower bound to 1 at its
 // upper bound. Each choice has a column for each option, with a 1 in the chosen one.
 pub fn encode<R: record of Setting>(roast: R) -> List<F64> {
-  encoding.encode(fields_of<R>, values_of(roast)).flat_map(columns => columns)
+  claim encoding.encodes_row(result, fields_of<R>, values_of(roast))
+  claim every column in result { 0.0 <= column <= 1.0 }
+
+  encoding.encode_row(fields_of<R>, values_of(roast))
 }
 
 // Names the columns that `encode` returns, as in "charge_temperature" and "origin=kenya".

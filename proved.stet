@@ -1,0 +1,40 @@
+// Proves the package's calls from end to end, for a record that has every kind of field and bounds
+// in both places. These claims spell out the record's own numbers, so unlike those on the calls,
+// they also cover finding the bounds and the options.
+
+import ./roast_model
+
+pub type Charge = F64 where 150.0 <= it <= 250.0
+pub type FirstCrack = Duration where 4m <= it <= 14m
+pub type Seconds = Int where 0 <= it <= 600
+pub type Tenths = Decimal(1)
+pub type Origin = brazil | ethiopia | kenya
+
+pub data Roast {
+  charge: Charge,
+  origin: Origin,
+  first_crack: FirstCrack,
+  development: Seconds,
+  end: Tenths,
+  is_decaf: Bool,
+} where 20 <= development <= 320, 180.0 <= end <= 240.0
+
+spec fn one_if(is_chosen: Bool) -> F64 {
+  if is_chosen { 1.0 } else { 0.0 }
+}
+
+pub fn encode(roast: Roast) -> List<F64> {
+  claim result == [
+    (roast.charge - 150.0) / 100.0,
+    one_if(roast.origin == :brazil),
+    one_if(roast.origin == :ethiopia),
+    one_if(roast.origin == :kenya),
+    (roast.first_crack.float_seconds() - 240.0) / 600.0,
+    (F64(roast.development) - 20.0) / 300.0,
+    (F64.from_decimal(roast.end.units, -1) - 180.0) / 60.0,
+    one_if(not roast.is_decaf),
+    one_if(roast.is_decaf),
+  ]
+
+  roast_model.encode(roast)
+}
