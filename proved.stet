@@ -2,7 +2,7 @@
 // in both places. These claims spell out the record's own numbers, so unlike those on the calls,
 // they also cover finding the bounds and the options.
 
-import ./roast_model
+import ./roast_model { Refusal, text_given, times_given }
 
 pub type Charge = F64 where 150.0 <= it <= 250.0
 pub type FirstCrack = Duration where 4m <= it <= 14m
@@ -37,4 +37,30 @@ pub fn encode(roast: Roast) -> List<F64> {
   ]
 
   roast_model.encode(roast)
+}
+
+// Reading is proved for a smaller record, since the search grows quickly with each field.
+pub data Temperatures { charge: Charge, end: F64 } where 180.0 <= end <= 240.0
+
+spec fn temperature(cells: [(Text, Text)], name: Str) -> F64? {
+  if times_given(cells, name) != 1 { return none }
+  text = try text_given(cells, name)
+  text.trim().to_float()
+}
+
+pub fn read_temperatures(cells: [(Text, Text)]) -> Temperatures {
+  spec is_charge_good = temperature(cells, "charge") is some(n) and 150.0 <= n <= 250.0
+  spec is_end_good = temperature(cells, "end") is some(n) and 180.0 <= n <= 240.0
+
+  // A good reading is never refused, and a glitch is never let in or pulled into range.
+  claim succeeds == (is_charge_good and is_end_good)
+  claim if succeeds {
+    temperature(cells, "charge") == F64(result.charge) and temperature(cells, "end") == result.end
+  }
+
+  claim if fails Refusal(refusal) {
+    refusal.field == if is_charge_good { "end" } else { "charge" }
+  }
+
+  roast_model.read_roast<Temperatures>(cells)
 }

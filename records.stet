@@ -11,9 +11,24 @@ import ./encoding { Field, OpenEnd, Value }
 pub trait Setting reads, builds {
   internal declared() -> Declared
   internal value(self) -> Value
+
   internal read(field: Field, cell: Str) -> Self fails Refusal
+    claim if succeeds and result.value() is :number(number) {
+      Self.number_in(cell) == number and is_within(number, field)
+    }
+    claim if fails Refusal(refusal) {
+      refusal.field == field.name
+        and if is_within(Self.number_in(cell), field) { refusal.reason is :breaks_rule(_) }
+    }
+
+  // The number that a cell spells, whatever the bounds are. It's none for a choice.
+  internal spec number_in(cell: Str) -> F64?
 
   else "A field has to be an Int, an F64, a Decimal or a Duration with bounds, a Bool, or a variant whose cases hold nothing."
+}
+
+spec fn is_within(given: F64?, field: Field) -> Bool {
+  given is some(number) and field.kind is :number(bounds) and bounds.low <= number <= bounds.high
 }
 
 // What a field's type says about it. A number has the rules that may bound it, which all apply.
@@ -22,6 +37,7 @@ type Declared = number(rules: List<Rule>, unit: Text) | choice(options: List<Tex
 Int is Setting {
   fn declared() -> Declared { :number([], "") }
   fn value(self) -> Value { :number(F64(self)) }
+  spec fn number_in(cell: Str) -> F64? { cell.to_int().map(whole => F64(whole)) }
 
   fn read(field: Field, cell: Str) -> Int {
     whole = cell.to_int() else fail unreadable(field.name, cell, "a whole number")
@@ -33,6 +49,7 @@ Int is Setting {
 F64 is Setting {
   fn declared() -> Declared { :number([], "") }
   fn value(self) -> Value { :number(self) }
+  spec fn number_in(cell: Str) -> F64? { cell.to_float() }
 
   fn read(field: Field, cell: Str) -> F64 {
     number = cell.to_float() else fail unreadable(field.name, cell, "a number")
@@ -44,6 +61,7 @@ F64 is Setting {
 Duration is Setting {
   fn declared() -> Declared { :number([], "s") }
   fn value(self) -> Value { :number(@float_seconds()) }
+  spec fn number_in(cell: Str) -> F64? { time.parse_duration(cell)?.float_seconds() }
 
   fn read(field: Field, cell: Str) -> Duration {
     duration =
@@ -56,6 +74,7 @@ Duration is Setting {
 every Decimal is Setting {
   fn declared() -> Declared { :number([], "") }
   fn value(self) -> Value { :number(nearest_float(self)) }
+  spec fn number_in(cell: Str) -> F64? { Self.read(cell).map(nearest_float) }
 
   fn read(field: Field, cell: Str) -> Self {
     decimal = Self.read(cell) else fail unreadable(
@@ -74,6 +93,7 @@ fn nearest_float<D: Decimal>(decimal: D) -> F64 { F64.from_decimal(decimal.units
 
 Bool is Setting {
   fn declared() -> Declared { :choice(["false", "true"]) }
+  spec fn number_in(cell: Str) -> F64? { none }
 
   fn value(self) -> Value {
     :option(if self { 1 } else { 0 })
@@ -100,6 +120,7 @@ every variant of Nothing is Setting {
   }
 
   fn declared() -> Declared { :choice(options) }
+  spec fn number_in(cell: Str) -> F64? { none }
 
   fn value(self) -> Value {
     match self {
@@ -129,6 +150,11 @@ every wrapper of Setting is Setting {
   fn value(self) -> Value {
     for part<F> in Self { return self[part].value() }
     panic("a wrapper has one part")
+  }
+
+  spec fn number_in(cell: Str) -> F64? {
+    for part<F> in Self { return F.number_in(cell) }
+    none
   }
 
   fn read(field: Field, cell: Str) -> Self {
@@ -245,13 +271,6 @@ fn values_of<R: record of Setting>(roast: R) -> List<Value> {
   var values = List<Value>()
   for part<F> in R { values.push(roast[part].value()) }
   values
-}
-
-// Finds a field among the names that were given, where it has to be exactly once.
-fn position_of(field: Str, names: [Text]) -> Size {
-  at = names.find_where(name => name == field) else fail Refusal { field, reason: :missing }
-  if names[at + 1..].any(name => name == field) { fail Refusal { field, reason: :repeated } }
-  at
 }
 
 // `cell_of` is asked for each field's text, by the field's position in the record.

@@ -2,7 +2,7 @@
 
 pub module
 
-part records, logs
+part records, cells, logs
 
 import ./encoding
 import ./regression { Example }
@@ -54,8 +54,35 @@ pub fn Model.predict<R: record of Setting>(self, plan: R) -> Prediction {
 // gives. It refuses the first field that's missing, unreadable or out of bounds. Other names are
 // ignored.
 pub fn read_roast<R: Owned + record of Setting>(cells: [(Text, Text)]) -> R fails Refusal {
-  names = cells.map(cell => cell.0)
-  record_from<R>(at => cells[position_of(fields_of<R>[at].name, names)].1)
+  // Every field was given once. Each number is the one that was given, and is within its bounds.
+  claim if succeeds {
+    every at, field in fields_of<R> {
+      times_given(cells, field.name) == 1
+        and if field.kind is :number(_) {
+          values_of(result)[at] is :number(number)
+            and number_given<R>(cells, at) == number
+            and is_within(number, field)
+        }
+    }
+  }
+
+  // A number that's out of bounds is refused by its field's name, unless an earlier field is.
+  claim every at, field in fields_of<R> {
+    if number_given<R>(cells, at) is some(number) and not is_within(number, field) {
+      fails Refusal(refusal) and fields_of<R>[..=at].any(each => each.name == refusal.field)
+    }
+  }
+
+  // One that's given once and is within its bounds is only ever blamed for breaking a rule.
+  claim every at, field in fields_of<R> {
+    if times_given(cells, field.name) == 1 and is_within(number_given<R>(cells, at), field) {
+      if fails Refusal(refusal) and refusal.field == field.name {
+        refusal.reason is :breaks_rule(_)
+      }
+    }
+  }
+
+  record_from<R>(at => text_for(fields_of<R>[at].name, cells))
 }
 
 // Returns the roast as a model sees it. Each number is scaled from 0 at its lower bound to 1 at its
