@@ -46,6 +46,9 @@ pub fn train<R: record of Setting>(batches: [Batch<R>]) -> Model<R> fails Cannot
 // Returns the chance that a planned roast passes, and how far each field pushed it.
 pub fn Model.predict<R: record of Setting>(self, plan: R) -> Prediction {
   claim 0.0 < result.chance < 1.0
+  claim result.adds_up()
+  claim result.pushes.size == fields_of<R>.size
+  claim every at, push in result.pushes { push.field == fields_of<R>[at].name }
 
   @scorer.predict(fields_of<R>, encoding.encode(fields_of<R>, values_of(plan)))
 }

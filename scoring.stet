@@ -89,28 +89,47 @@ pub fn Scorer.predict(self, fields: [Field], columns: [List<F64>]) -> Prediction
   }
 
   claim 0.0 < result.chance < 1.0
+  claim result.adds_up() and result.baseline == @baseline
   claim result.pushes.size == fields.size
   claim every at, push in result.pushes {
     push.field == fields[at].name and push.log_odds.is_finite()
   }
 
-  var pushes = List<Push>(), log_odds: F64 = @baseline
+  // A field's push comes from its own columns and terms, and no others.
+  claim every at, push in result.pushes { push.log_odds == @push_for(at, columns[at]) }
+
+  var pushes = List<Push>(), total = 0.0
   for at, field in fields {
     // A sum of finite pushes is never NaN, which is all that `chance_of` needs.
-    invariant not log_odds.is_nan()
+    invariant not total.is_nan()
+    invariant identical(total, pushes.sum(push => push.log_odds))
 
     push = push_of(@terms[at], columns[at])
     pushes.push(Push { field: field.name, log_odds: push })
-    log_odds += push
+    total += push
   }
 
-  Prediction { chance: chance_of(log_odds), baseline: @baseline, pushes }
+  Prediction { chance: chance_of(@baseline + total), baseline: @baseline, pushes }
+}
+
+// Nothing but the baseline and the pushes goes into the chance.
+pub spec fn Prediction.adds_up(self) -> Bool {
+  log_odds = @baseline + @pushes.sum(push => push.log_odds)
+  not log_odds.is_nan() and @chance == chance_of(log_odds)
+}
+
+spec fn Scorer.push_for(self, at: Int, columns: [F64]) -> F64? {
+  terms = try @terms.get(at)
+  if terms.size != columns.size { return none }
+  range_list(0, terms.size).sum(i => terms[i].weight * (columns[i] - terms[i].average))
 }
 
 fn push_of(terms: [Term], columns: [F64]) -> F64 {
   require columns.size == terms.size, every column in columns { 0.0 <= column <= 1.0 }
 
   claim result.is_finite()
+  claim result
+    == range_list(0, terms.size).sum(i => terms[i].weight * (columns[i] - terms[i].average))
 
   var push = 0.0
   for at, term in terms {
