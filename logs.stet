@@ -18,6 +18,8 @@ RefusedLine is Shown {
 // at the first line that's refused.
 pub fn read_log<R: Owned + record of Setting>(text: Str) -> List<Batch<R>>
     fails RefusedLine | csv.ParseError {
+  claim if succeeds { result.size == rows_in(text).size - 1 }
+
   read_log_skipping<R>(text, refused => fail refused)
 }
 
@@ -27,6 +29,17 @@ pub fn read_log_skipping<R: Owned + record of Setting, E>(
   text: Str,
   report: fn(RefusedLine) fails E,
 ) -> List<Batch<R>> fails E | RefusedLine | csv.ParseError {
+  // Each row after the header is read once, in order, and is then either kept or reported.
+  claim before batch_from(row, _) {
+    rows_in(text).get(batch_from.calls.size + 1) is some(cells)
+      and csv.has_same_cells([row], [cells])
+  } except [report]
+
+  claim if succeeds {
+    batch_from.calls.size == rows_in(text).size - 1
+      and result.size + report_line.calls.size == rows_in(text).size - 1
+  } except [report]
+
   // csv.named_reader would refuse any repeated name, even that of a column which is ignored.
   var reader = csv.reader(text, ',')
   header: List<Text> = if reader.next() { reader.row.map(name => name.trim()) } else { [] }
@@ -34,13 +47,17 @@ pub fn read_log_skipping<R: Owned + record of Setting, E>(
 
   var batches = List<Batch<R>>()
   while reader.next() {
+    invariant batches.size + report_line.calls.size == batch_from.calls.size
+    invariant batch_from.calls.size < rows_in(text).size
+    invariant csv.table_of(reader.remaining(), ',') == rows_in(text)[batch_from.calls.size + 1..]
+
     // With a cell too many or too few, a value could be taken for its neighbor's.
     if reader.row.size != header.size {
       fail csv.ParseError { line: reader.line, kind: :wrong_cell_count }
     }
 
     batch = batch_from<R>(reader.row, layout) catch refusal {
-      report(RefusedLine { line: reader.line, refusal })
+      report_line(RefusedLine { line: reader.line, refusal }, report)
       continue
     }
 
@@ -49,6 +66,14 @@ pub fn read_log_skipping<R: Owned + record of Setting, E>(
 
   batches
 }
+
+// The cells of each row, with the header first and blank lines left out.
+spec fn rows_in(text: Str) -> List<List<List<u8>>> {
+  csv.table_of(csv.without_bom(text, true), ',')
+}
+
+// A claim can count the calls of this, as it can't those of a closure.
+fn report_line<E>(refused: RefusedLine, report: fn(RefusedLine) fails E) fails E { report(refused) }
 
 // Which of a log's columns has each field, in the record's order, and which has the outcome.
 data Layout { fields: List<Size>, outcome: Size }

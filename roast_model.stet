@@ -35,6 +35,21 @@ CannotTrain is Shown {
 
 // Fits a logistic regression to the batches. The same batches always give the same model.
 pub fn train<R: record of Setting>(batches: [Batch<R>]) -> Model<R> fails CannotTrain {
+  claim succeeds == (batches.any(batch => batch.passed) and batches.any(batch => not batch.passed))
+
+  // Every batch is encoded, and reaches the fit with its own outcome.
+  claim if succeeds { regression.fit.calls.size == 1 }
+  claim before Scorer.learn(_, examples) {
+    examples.size == batches.size and every at, batch in batches {
+      encoding.encodes_row(examples[at].columns, fields_of<R>, values_of(batch.roast))
+    }
+  }
+
+  claim before regression.fit(examples) {
+    examples.size == batches.size
+      and every at, batch in batches { examples[at].passed == batch.passed }
+  }
+
   if batches.is_empty() { fail :no_batches }
   if not batches.any(batch => batch.passed) { fail :none_passed }
   if batches.all(batch => batch.passed) { fail :none_failed }
