@@ -100,3 +100,32 @@ test "no text makes the reader panic" (text: Text) {
     return
   }
 }
+
+data Cooled { charge: Charge, end: Charge }
+
+test "each cell goes to its own field, in any order of columns" (cooled: Cooled, passed: Bool) {
+  var columns: List<(Text, Text)> = [
+    ("charge", "{cooled.charge}"),
+    ("end", "{cooled.end}"),
+    ("passed", "{passed}"),
+    ("note", "1"),
+  ]
+  columns.swap(0, each(0..4))
+  columns.swap(1, each(1..4))
+  columns.swap(2, each(2..4))
+
+  log = "{columns.map(column => column.0).join(",")}\n{columns.map(column => column.1).join(",")}"
+  expect read_log<Cooled>(log) == [Batch { roast: cooled, passed }]
+}
+
+test "a line is reported by its number in the file, even if it's empty or follows a long note" {
+  log =
+    "charge,origin,passed,note\n200,kenya,yes,\"thin,\nsour\"\n,,,\n200,kenya,maybe,\n912,mars,,"
+  var reports = List<Text>()
+  expect read_log_skipping<Roast>(log, refused => reports.push("{refused}")).size == 1
+  expect reports == [
+    "line 4: charge: has no value",
+    `line 5: passed: "maybe" isn't yes or no`,
+    "line 6: charge: 912 is outside its bounds, 150 to 250",
+  ]
+}

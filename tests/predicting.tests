@@ -1,5 +1,5 @@
 import random
-import roast_model { Batch, train }
+import roast_model { Batch, CannotTrain, train }
 import ./sample { Origin, Roast }
 
 fn logistic(log_odds: F64) -> F64 { (1.0 + (log_odds / 2.0).tanh()) / 2.0 }
@@ -78,6 +78,12 @@ test "training needs both outcomes" {
   expect train(List<Batch<Roast>>()) fails :no_batches
   expect train([Batch { roast: Roast {}, passed: false }]) fails :none_passed
   expect train([Batch { roast: Roast {}, passed: true }]) fails :none_failed
+}
+
+test "each reason for not training is worded as itself" {
+  expect "{CannotTrain.no_batches}".starts_with("there are no batches")
+  expect "{CannotTrain.none_passed}".starts_with("no batch passed")
+  expect "{CannotTrain.none_failed}".starts_with("no batch failed")
 }
 
 test "logs that never err still give no certainty, even far from them" {

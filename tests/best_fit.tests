@@ -1,0 +1,84 @@
+// Checks a trained model against NOTES.md's rules, from the raw batches and with none of the
+// package's arithmetic. At the best fit, and only there, the model's errors add up to 0, and each
+// weight is the sum of those errors times its column.
+
+import roast_model { Batch, train }
+import ./sample { Charge, Development, Origin }
+
+data Roast { charge: Charge, origin: Origin, development: Development }
+
+fn one_if(is_so: Bool) -> F64 {
+  if is_so { 1.0 } else { 0.0 }
+}
+
+// What one column adds to a plan's log odds. A number has a range, and an option doesn't.
+fn plain_push(logged: [F64], errors: [F64], planned: F64, range: F64?) -> F64 {
+  count = F64(logged.size)
+  mean = logged.sum() / count
+  deviation = (logged.sum(value => (value - mean) * (value - mean)) / count).sqrt()
+  unit = if range is some(width) { max(deviation, width / 100.0) } else { 1.0 }
+
+  var weight = 0.0
+  for at, value in logged { weight += errors[at] * (value - mean) / unit }
+  weight * (planned - mean) / unit
+}
+
+fn expect_best_fit(batches: [Batch<Roast>], plan: Roast) {
+  model = train(batches)
+  errors = batches.map(batch => one_if(batch.passed) - model.predict(batch.roast).chance)
+  expect errors.sum().abs() < 1e-8
+
+  charges = batches.map(batch => F64(batch.roast.charge))
+  developments = batches.map(batch => F64(batch.roast.development))
+  expected = [
+    plain_push(charges, errors, plan.charge, 100.0),
+    Origin.all.sum(origin => {
+      chosen = batches.map(batch => one_if(batch.roast.origin == origin))
+      plain_push(chosen, errors, one_if(plan.origin == origin), none)
+    }),
+    plain_push(developments, errors, F64(plan.development), 300.0),
+  ]
+
+  for at, push in model.predict(plan).pushes { expect (push.log_odds - expected[at]).abs() < 1e-6 }
+}
+
+test "any batches get the best fit, and each field its own push" (
+  passing: Roast,
+  more: List<Batch<Roast>>,
+  failing: Roast,
+  plan: Roast,
+) {
+  expect_best_fit(
+    [Batch { roast: passing, passed: true }] + more + [Batch { roast: failing, passed: false }],
+    plan,
+  )
+}
+
+// Kenya never occurs, and nor does another development time. The same batches occur many times.
+fn repetitive_batches(charge_step: F64) -> List<Batch<Roast>> {
+  List.filled_by(300, at => Batch {
+    roast: Roast {
+      charge: 200.1 + charge_step * F64(at % 4),
+      origin: if at % 5 == 0 { :ethiopia } else { :brazil },
+      development: 97,
+    },
+    passed: at % 4 + at % 3 < 3 and at % 10 > 0,
+  })
+}
+
+test "so do repeated batches, and a number that varied by more or less than 1% of its range" {
+  plan = Roast { charge: 230.0, origin: each(Origin.all), development: 20 }
+  expect_best_fit(repetitive_batches(each(0.0, 0.01, 0.8, 1.0, 10.0)), plan)
+}
+
+test "a field that never varied has no push, and a new option counts as the others' average" {
+  model = train(repetitive_batches(1.0))
+  pushes = Origin.all.map(origin => {
+    model.predict(Roast { charge: 200.0, origin, development: 320 }).pushes
+      .map(push => push.log_odds)
+  })
+
+  (brazil, ethiopia, kenya) = (pushes[0][1], pushes[1][1], pushes[2][1])
+  expect brazil - ethiopia > 0.5 and (kenya - (brazil + ethiopia) / 2.0).abs() < 1e-9
+  expect pushes[0][2].abs() < 1e-9
+}
