@@ -52,3 +52,9 @@ data Varied { warm: Warm, capped: Celsius, fan: Int, rest: Rest } where capped <
 test "bounds are found however they're declared, and the tightest apply" {
   expect encode(Varied { warm: 250.0, capped: 100.0, fan: 2, rest: 4s }) == [0.25, 0.75, 0.25, 0.25]
 }
+
+data Alike { fan: Int, fan_peak: Int, passed_screen: Bool } where 0 <= fan <= 8, 2 <= fan_peak <= 12
+
+test "fields with similar names keep their own bounds" {
+  expect encode(Alike { fan: 2, fan_peak: 7, passed_screen: true }) == [0.25, 0.5, 0.0, 1.0]
+}
