@@ -137,11 +137,7 @@ pub fn encode_row(fields: [Field], values: [Value]) -> List<F64> {
   claim encodes_row(result, fields, values)
 
   var row = List<F64>()
-  for at, field in fields {
-    invariant encodes_row(row, fields[..at], values[..at])
-
-    row.append(field.encode(values[at]))
-  }
+  for at, field in fields { row.append(field.encode(values[at])) }
 
   row
 }

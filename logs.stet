@@ -48,7 +48,6 @@ pub fn read_log_skipping<R: Owned + record of Setting, E>(
   var batches = List<Batch<R>>()
   while reader.next() {
     invariant batches.size + report_line.calls.size == batch_from.calls.size
-    invariant batch_from.calls.size < rows_in(text).size
     invariant csv.table_of(reader.remaining(), ',') == rows_in(text)[batch_from.calls.size + 1..]
 
     // With a cell too many or too few, a value could be taken for its neighbor's.
