@@ -7,12 +7,15 @@
   record holds only the settings, and a `Batch` pairs it with `passed`.
 - SPEC.md doesn't say what a push is measured from. It's the average logged batch, whose numbers are
   the logs' means and whose choices are mixed as in the logs. Its chance isn't the logs' pass rate.
+- SPEC.md doesn't say which ways of writing a bound count. Only plain ranges can be read, so a record
+  with another kind, such as `fan is 1..=5`, doesn't build, and isn't scaled by a guess.
 
 ## What must always hold
 1. Every scaled number lies between 0 and 1.
 2. An encoded roast has exactly one 1 among the columns of each choice, and 0 in the others.
 3. A roast with a value outside its declared bounds is refused, never pulled into range, and the
-   refusal names that field. A value within its bounds isn't refused for them.
+   refusal names that field. A value within its bounds isn't refused for them. No bound on a single
+   field is passed over in silence.
 4. Every predicted chance is strictly between 0 and 1.
 5. The pushes explain the whole prediction: with the baseline, they add up to it.
 6. No logged batch is left out of training without my being told.
@@ -32,9 +35,11 @@
 - Spaces around a cell or a column's name are ignored, and so are columns that aren't fields, even
   if they share a name. Otherwise a name has to match its field's exactly.
 - A duration needs its units, since `9:30` could be minutes or hours. A Decimal with too many places
-  is refused, and not rounded.
+  is refused, and not rounded. An F64 is read as the nearest float, and a duration is rounded down
+  to a microsecond, before their bounds are checked.
 - A log fails as a whole, even when lines may be skipped, if its header lacks or repeats a field or
   `passed`, if a line has more or fewer cells than the header, or if it isn't valid CSV.
+- A log's blank lines are skipped. A quoted cell may run over several lines, which are then one batch.
 - A record doesn't build if it has a field called `passed`, or a number whose bounds are equal.
 - Nor does it build if a condition, or a part of one, is about just one number and isn't a plain
   range, since that may be a bound. A gap (`fan != 3`), a step (`fan % 5 == 0`) and a test for NaN

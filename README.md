@@ -90,20 +90,45 @@ sweet spot, with failures on both sides. Trust it most near the settings that yo
 
 ## What's proved
 
-- A number within its bounds is scaled to between 0 and 1. Its lower bound gives 0, and its upper
-  bound 1.
-- Each choice is encoded as a 1 in the chosen option's column, and 0 in its others.
+Each of these is about calls that return or fail. That the package never panics isn't proved.
+
+For any fields and bounds:
+- A number's column is `(number - low) / (high - low)`, which is from 0 to 1. Its lower bound gives
+  0, its upper bound gives 1, and a higher number never gives less.
+- Each choice is encoded as a 1 in the chosen option's column, and 0 in its others. A row has each
+  field's columns in turn, and nothing else.
 - The bounds check refuses a number exactly when it's outside its field's bounds, and the refusal
   names that field.
-- Every predicted chance is strictly between 0 and 1, and each field gets one finite push.
+- Every predicted chance is strictly between 0 and 1, and each field gets one finite push, which
+  comes from its own columns. The chance is worked out from the baseline plus the sum of the pushes,
+  and from nothing else.
+
+The calls that take your record are proved for this package's own sample records, and not for yours.
+Between them, those have every type in the table above. By the bounds that the package found:
+- `encode` returns that row, and `predict` such a prediction.
+- If `read_roast` accepts a roast, each field was given once under its exact name, and each number
+  is the one that was given and is within its bounds. A number that's out of bounds is refused by
+  its field's name, unless an earlier field is refused first. One that's given once and is within
+  them can only be blamed for breaking a rule.
+- If a log is read, each row after the header is read once, and is either kept or handed on to be
+  reported. `read_log` returns as many batches as there are rows.
+- `train` fails exactly when one of the outcomes is missing. Otherwise it encodes every batch, and
+  each one reaches the fit with its own outcome.
+
+proved.stet also covers finding the bounds, for two records. One has every type of field, and its
+columns are those that its declared bounds and options give. The other has two temperatures, and is
+accepted exactly when both are given once and are within their declared bounds.
 
 ## What's only tested, or checked at run time
 
-- Finding the bounds and options in your record, putting each cell through the bounds check, and
-  joining the fields' columns are tested. So are the scaled values between the two ends.
-- Your record's own `where` is checked on every roast that's read, which covers open ends and rules
-  about several fields.
-- Tests show that training finds the best fit and recovers the chances behind simulated logs, that
-  the pushes add up to the prediction, and that each line of a log is kept or reported. That the
-  learned weights are finite is checked whenever a model is trained.
+- For other records, finding the bounds and options is tested. So is stopping the build at a bound
+  that can't be read, which goes by the text of the condition.
+- Reading a choice is tested. So are taking each field from its own column of a log, and that your
+  `report` gets each refused line with its number.
+- Your record's own `where` is checked on every roast that's read, which covers open ends, steps,
+  gaps and rules about several fields. Which name such a refusal has is tested.
+- Tests show that training finds the best fit for all of its batches, and recovers the chances
+  behind simulated logs. That the learned weights are finite is checked whenever a model is trained.
+- The logistic curve, which turns log odds into a chance, is tested. A chance can't be 0 or 1
+  because it's held 2^-53 away from both.
 - A script reads and learns from logs of a million batches, which takes a few seconds for each.
