@@ -123,8 +123,9 @@ accepted exactly when both are given once and are within their declared bounds.
 
 - For other records, finding the bounds and options is tested. So is stopping the build at a bound
   that can't be read, which goes by the text of the condition.
-- Reading a choice is tested. So are taking each field from its own column of a log, and that your
-  `report` gets each refused line with its number.
+- Tests show that good roasts of other records, and good logs, are accepted. They also cover reading
+  a choice, taking each field from its own column of a log, and that your `report` gets each refused
+  line with its number.
 - Your record's own `where` is checked on every roast that's read, which covers open ends, steps,
   gaps and rules about several fields. Which name such a refusal has is tested.
 - Tests show that training finds the best fit for all of its batches, and recovers the chances

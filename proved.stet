@@ -65,11 +65,12 @@ pub fn read_temperatures(cells: [(Text, Text)]) -> Temperatures {
   roast_model.read_roast<Temperatures>(cells)
 }
 
-// This has the claims on reading a log, training and predicting proved for this record too.
-pub fn predict_from(log: Str, plan: Roast) -> roast_model.Prediction {
+// This call has the claims on reading, training and predicting proved for a Roast too.
+pub fn predict_from(log: Str, cells: [(Text, Text)]) -> roast_model.Prediction {
   claim if succeeds {
     0.0 < result.chance < 1.0 and result.adds_up() and result.pushes.size == 6
   }
 
+  plan = roast_model.read_roast<Roast>(cells)
   roast_model.train(roast_model.read_log<Roast>(log)).predict(plan)
 }
