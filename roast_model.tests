@@ -62,3 +62,20 @@ data Long { first_probe_temperature: Dial, second_probe_temperature: Dial, third
 test "so is one at the end of a long condition" {
   expect complaint<Long>().starts_with("`third` may be bounded")
 }
+
+fn limit(y: Int) -> Int { y }
+
+data Labeled { x: Dial, y: Dial } where x <= limit(y: 5)
+data BesideIf { x: Dial, y: Dial } where x <= 5 and if y < 2 or y > 8 { x != y }
+data InBraces { x: Dial, y: Dial } where { x <= 5 and y <= 5 }
+data Spelled { x: Dial, y: Dial } where "{x}".size == 1
+
+test "so is one that's beside a label or an `if`, or inside braces or a string" {
+  complaints = [
+    complaint<Labeled>(),
+    complaint<BesideIf>(),
+    complaint<InBraces>(),
+    complaint<Spelled>(),
+  ]
+  expect complaints[each(0..4)].starts_with("`x` may be bounded")
+}
