@@ -56,4 +56,41 @@ test bounded {
   "x.is_finite() and not y.is_nan()"          => ""
 }
 
+// Conditions with the field that each one bounds, if any.
+table Clause | source: Str                                    | bounds: Str {
+  plain      | "x <= 5"                                       | "x"
+  pattern    | "y is 1..=5"                                   | "y"
+  labeled    | "x <= limit(y: 5, origin: :kenya)"             | "x"
+  in_record  | "is_low(Probe \{ x: y })"                      | "y"
+  spelled    | `"x is {y}, not \{x}".size < 9`                | "y"
+  own_if     | "if x > 1 or x < 0 \{ x <= 5 } else \{ true }" | "x"
+  compared   | "x <= y"                                       | ""
+  passed_on  | "in_order(x: x, y: y)"                         | ""
+  step       | "y % 5 == 0"                                   | ""
+  if_and     | "if y > 2 and x > 1 \{ x != y }"               | ""
+  if_or      | "if y > 2 \{ x != y } else if x < 1 or x > 2 \{ x < y }" | ""
+  match_on   | "match x > 1 or x < 0 \{ true => y > 1; false => y < 9 }" | ""
+}
+
+type Wrapping = bare | parentheses | braces | negated_twice
+
+test "however conditions are joined, each one's bound is found, and no other" (
+  first: Clause,
+  more: List<(Clause, Wrapping)>,
+) {
+  var source: Text = first.source, expected = Set.of([first.bounds])
+  for (clause, wrapping) in more.first_items(6) {
+    expected.add(clause.bounds)
+    source = match wrapping {
+      :bare => "{source} and {clause.source}"
+      :parentheses => "{clause.source} and ({source})"
+      :braces => "\{ {source} } and {clause.source}"
+      :negated_twice => "not (not ({source}) or not ({clause.source}))"
+    }
+  }
+
+  found = bounded_fields(source, ["x", "y", "origin"])
+  for field in ["x", "y", "origin"] { expect found.has(field) == expected.has(field) }
+}
+
 test "no source makes it panic" (source: Text) { _ = bounded(source) }
