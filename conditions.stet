@@ -26,9 +26,6 @@ const comparisons: List<Text> = ["<", "<=", ">", ">=", "==", "!="]
 fn demands_of(tokens: [Text], is_negated: Bool) -> List<Demand> {
   whole: List<Demand> = [Demand { tokens, is_negated }]
 
-  // An `and` in the test of an `if` doesn't join two demands.
-  if tokens is ["if", .., "}"] { return whole }
-
   for joiner in ["or", "and"] {
     parts = split_at(tokens, [joiner])
     if parts.size > 1 {
@@ -40,7 +37,7 @@ fn demands_of(tokens: [Text], is_negated: Bool) -> List<Demand> {
   }
 
   if tokens is ["not", ..] { return demands_of(tokens[1..], not is_negated) }
-  if tokens is ["(", .., ")"] and outside_brackets(tokens).is_empty() {
+  if tokens is ["(", .., ")"] | ["\{", .., "}"] and outside_brackets(tokens).is_empty() {
     return demands_of(tokens[1..tokens.size - 1], is_negated)
   }
 
@@ -58,9 +55,17 @@ fn Demand.fields_named(self, fields: [Text]) -> List<Text> {
   var named = List<Text>()
   for at, token in @tokens {
     if fields.has(token) and @tokens[at + 1..] is not ["(", ..] { named.push(token) }
+    if token.starts_with("\"") {
+      named += interpolated(token).filter(word => fields.has(word))
+    }
   }
 
   named
+}
+
+// Returns the tokens that are in a string's braces.
+fn interpolated(string: Str) -> List<Text> {
+  string.replace(`\{`, "").split('{').list()[1..].flat_map(rest => tokens_of(rest.cut('}').0))
 }
 
 fn Demand.is_never_a_bound(self, field: Text) -> Bool {
@@ -86,14 +91,16 @@ fn split_at(tokens: [Text], operators: [Text]) -> List<List<Text>> {
   parts
 }
 
-// Returns the positions of the tokens that aren't brackets, or inside any.
+// Returns the positions of the tokens that aren't brackets, or inside any. What an `if` or a
+// `match` tests counts as being inside, since an `and` there doesn't join two demands.
 fn outside_brackets(tokens: [Text]) -> List<Size> {
-  var positions = List<Size>(), depth = 0
+  var positions = List<Size>(), depth = 0, is_in_test = false
   for at, token in tokens {
+    if depth == 0 and token is "if" | "match" | "\{" { is_in_test = token != "\{" }
     match token {
       "(" | "[" | "\{" => depth += 1
       ")" | "]" | "}" => depth -= 1
-      else => if depth == 0 { positions.push(at) }
+      else => if depth == 0 and not is_in_test { positions.push(at) }
     }
   }
 
@@ -120,11 +127,15 @@ fn tokens_of(source: Str) -> List<Text> {
 const name_bytes = ascii_set_where(byte => byte.is_letter() or byte.is_digit() or byte == '_')
 const sign_bytes = ascii_set("<>=!")
 
-// A member keeps its dot and a case its colon, so that neither is taken for a field.
+// A member keeps its dot, and a case or a label its colon, so that none is taken for a field.
 fn token_end(source: [u8], start: Size) -> Size {
   first = source[start]
   if source[start..].starts_with("..") { return start + 2 }
-  if name_bytes.has(first) or first is '.' | ':' { return source.skip(start + 1, name_bytes) }
+  if name_bytes.has(first) or first is '.' | ':' {
+    end = source.skip(start + 1, name_bytes)
+    return if source[end..].starts_with(":") { end + 1 } else { end }
+  }
+
   if sign_bytes.has(first) { return source.skip(start, sign_bytes) }
   if first is not '"' | '\'' | '`' { return start + 1 }
 
