@@ -179,3 +179,9 @@ test "a value that a float can't tell from an open end is still accepted" {
   expect read_roast<Sliver>([("share", "0.999999999999999999")]).share == 0.999999999999999999
   expect read_roast<Sliver>([("share", "1")]) fails Refusal { field: "share", .. }
 }
+
+data Lit { gas: Gas, fan: Fan } where gas != 0
+
+test "a gap that moves a bound is refused by its field's name" {
+  expect read_roast<Lit>([("gas", "0"), ("fan", "50")]) fails Refusal { field: "gas", .. }
+}
