@@ -185,3 +185,27 @@ data Lit { gas: Gas, fan: Fan } where gas != 0
 test "a gap that moves a bound is refused by its field's name" {
   expect read_roast<Lit>([("gas", "0"), ("fan", "50")]) fails Refusal { field: "gas", .. }
 }
+
+type OddGas = Gas where it % 2 == 1, it != 9
+type RunningFan = Fan where it != 0
+type Stocked = Origin where it != :kenya
+
+data RulesOnTypes { gas: OddGas, fan: RunningFan, origin: Stocked }
+
+data RulesOnRecord { gas: Gas, fan: Fan, origin: Origin }
+  where gas % 2 == 1 and gas != 9, @fan != 0, origin != :kenya
+
+test "a rule about one field names it, whether it's on the record or on the field's type" {
+  cells: List<(Text, Text)> = [
+    ("gas", "{each(0..=10)}"),
+    ("fan", each("0", "5")),
+    ("origin", each(Origin.all).name),
+  ]
+
+  _ = read_roast<RulesOnTypes>(cells) catch refusal {
+    expect read_roast<RulesOnRecord>(cells) fails Refusal { field, .. } and field == refusal.field
+    return
+  }
+
+  _ = read_roast<RulesOnRecord>(cells)
+}
