@@ -29,8 +29,9 @@
 - A chance stays at least 2^-53 from 0 and from 1. Beyond 0.1% and 99.9%, it's shown as "under 0.1%"
   or "over 99.9%".
 - Of several bounds on one field, the tightest apply. A value on an open end is refused.
-- Of several fields that are unreadable or out of bounds, the first in the record is named. A broken
-  rule of the record that isn't a range, such as `crack <= drop`, is refused under the record's name.
+- Of several fields that are unreadable or out of bounds, the first in the record is named. The
+  record's other rules come after that, in their own order. One about a single field, such as
+  `gas != 0`, names it, and one about several, such as `crack <= drop`, names the record.
 - Every field has to be given once, even if it has a default. An empty cell is a missing value.
 - Spaces around a cell or a column's name are ignored, and so are columns that aren't fields, even
   if they share a name. Otherwise a name has to match its field's exactly.

@@ -8,13 +8,20 @@
 pub fn bounded_fields(source: Str, fields: [Text]) -> List<Text> {
   var bounded = List<Text>()
   for demand in demands_of(tokens_of(source), false) {
-    named = demand.fields_named(fields)
+    named = fields_named(demand.tokens, fields)
     if named is [first, ..] and named.all(name => name == first) {
       if named.size > 1 or not demand.is_never_a_bound(first) { bounded.push_unique(first) }
     }
   }
 
   bounded
+}
+
+// Returns the field that `source` is about, if it names just one.
+pub fn only_field(source: Str, fields: [Text]) -> Text? {
+  named = fields_named(tokens_of(source), fields)
+  first = try named.first()
+  if named.all(name => name == first) { first } else { none }
 }
 
 // A part of a condition that has to be true by itself, or if it's negated, false.
@@ -51,10 +58,10 @@ fn demands_of(tokens: [Text], is_negated: Bool) -> List<Demand> {
 }
 
 // A name that's followed by a parenthesis is a function's, even if a field has it too.
-fn Demand.fields_named(self, fields: [Text]) -> List<Text> {
+fn fields_named(tokens: [Text], fields: [Text]) -> List<Text> {
   var named = List<Text>()
-  for at, token in @tokens {
-    if fields.has(token) and @tokens[at + 1..] is not ["(", ..] { named.push(token) }
+  for at, token in tokens {
+    if fields.has(token) and tokens[at + 1..] is not ["(", ..] { named.push(token) }
     if token.starts_with("\"") {
       named += interpolated(token).filter(word => fields.has(word))
     }

@@ -15,8 +15,8 @@ pub data OpenEnd { number: F64, rule: Text }
 // An option is given by its position among its field's options.
 pub type Value = number(F64) | option(Int)
 
-// Why a roast was refused. If it broke a rule that's more than one field's range, such as one that
-// compares two fields, `field` is the record's name.
+// Why a roast was refused. If it broke a rule about several fields, such as one that compares two,
+// `field` is the record's name.
 pub data Refusal { field: Text, reason: Reason }
 
 pub type Reason =

@@ -192,8 +192,7 @@ fn Declared.narrowed(take self, rules: [Rule], part: Str, parts: [Text]) -> Decl
 const fields_of<R: record of Setting>: List<Field> = describe<R>()
 
 fn describe<R: record of Setting>() -> List<Field> {
-  var names = List<Text>()
-  for part in R { names.push(part.name) }
+  names = field_names<R>()
 
   var fields = List<Field>()
   for part<F> in R {
@@ -206,6 +205,18 @@ fn describe<R: record of Setting>() -> List<Field> {
 
   fields
 }
+
+fn field_names<R: record of Setting>() -> List<Text> {
+  var names = List<Text>()
+  for part in R { names.push(part.name) }
+  names
+}
+
+// For each of R's rules, the name that it's refused under: its field's, or if it's about several,
+// the record's.
+const subjects_of<R: record of Setting>: List<Text> = R.facts.rules.map(rule => {
+  conditions.only_field(rule.source, field_names<R>()) else R.facts.name
+})
 
 fn field_from(name: Str, declared: Declared) -> Field {
   if name.is_empty() {
@@ -289,10 +300,7 @@ fn record_from<R: Owned + record of Setting>(cell_of: fn(Size) -> Text fails Ref
   }) catch e {
     fail on_open_end else match e {
       Refusal(refusal) => refusal
-      Unmet(unmet) => {
-        rule = R.facts.rules[unmet.rule]
-        broken(rule.range?.part else R.facts.name, rule)
-      }
+      Unmet(unmet) => broken(subjects_of<R>[unmet.rule], R.facts.rules[unmet.rule])
     }
   }
 }

@@ -151,9 +151,15 @@ test "rules that aren't bounds are kept, and leave the scaling alone" {
   expect encode(read_stepped("25", "10", "brazil")) == [0.25, 1.0, 1.0, 0.0, 0.0]
   expect read_stepped("26", "10", "brazil") fails Refusal { field: "fan", reason: :breaks_rule(_) }
 
-  (fan, gas, origin) =
-    each(("25", "3", "brazil"), ("5", "6", "brazil"), ("25", "1", "kenya"), ("25", "6", "ethiopia"))
-  expect read_stepped(fan, gas, origin) fails Refusal { field: "Stepped", reason: :breaks_rule(_) }
+  (fan, gas, origin, name) = each(
+    ("25", "3", "brazil", "gas"),
+    ("5", "6", "brazil", "Stepped"),
+    ("25", "1", "kenya", "origin"),
+    ("25", "6", "ethiopia", "Stepped"),
+  )
+
+  expect read_stepped(fan, gas, origin) fails Refusal { field, reason: :breaks_rule(_) }
+    and field == name
 }
 
 data Drum { speed: F64, rest: Duration, gas: Gas }
