@@ -215,3 +215,23 @@ test "a rule about one field names it, whether it's on the record or on the fiel
 
   _ = read_roast<RulesOnRecord>(cells)
 }
+
+data Blend { share: Fine, rest: Fine } where share <= rest, 0.0 < share < 1.0, 0.0 <= rest <= 1.0
+
+fn blend_complaint(share: Str, rest: Str) -> Text {
+  _ = read_roast<Blend>([("share", share), ("rest", rest)]) catch e { return "{e}" }
+  "none"
+}
+
+test "a good value that's very near an end isn't blamed for another field's glitch" {
+  expect blend_complaint("0.999999999999999999", "912") == "rest: 912 is outside its bounds, 0 to 1"
+}
+
+data Split { rest: Fine, share: Fine } where rest <= share, 0.0 <= rest <= 1.0, 0.0 <= share <= 1.0
+
+test "a value that's very slightly out of bounds is refused by its field's name" {
+  expect read_roast<Split>([("rest", "1.000000000000000001"), ("share", "1")]) fails Refusal {
+    field: "rest",
+    ..,
+  }
+}
