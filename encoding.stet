@@ -7,10 +7,16 @@ must only panic explicitly
 pub data Bounds { low: F64, high: F64, unit: Text = "" } where low < high, (high - low).is_finite()
 
 pub type Kind = number(Bounds) | choice(options: List<Text>)
-pub data Field { name: Text, kind: Kind, open_ends: List<OpenEnd> = [] }
+pub data Field { name: Text, kind: Kind, limits: List<Limit> = [] }
 
-// A bound that's left out of its own range, and the rule that says so, as 0 is by `0.0 < gas`.
-pub data OpenEnd { number: F64, rule: Text }
+// One end of a range, and the rule that sets it. `words` is its value as text, and `number` is the
+// nearest float. An open end is left out of its own range, as 0 is by `0.0 < gas`.
+pub data Limit { number: F64, words: Text, is_lower: Bool, is_open: Bool, rule: Text }
+
+// `end` is this limit, as a value of the field's own type.
+pub fn Limit.leaves_out<T: Ordered>(self, value: T, end: T) -> Bool {
+  if value == end { @is_open } else { (value < end) == @is_lower }
+}
 
 // An option is given by its position among its field's options.
 pub type Value = number(F64) | option(Int)
@@ -97,13 +103,6 @@ pub fn Field.check(self, number: F64) fails Refusal {
   if @kind is :number(bounds) and not bounds.has(number) {
     fail Refusal { field: @name, reason: :out_of_bounds(number, bounds) }
   }
-}
-
-// Returns the refusal for a value that's on one of this field's open ends.
-pub fn Field.open_end_refusal(self, value: Value) -> Refusal? {
-  :number(number) = value else return none
-  end = try @open_ends.first_where(end => end.number == number)
-  Refusal { field: @name, reason: :breaks_rule(end.rule) }
 }
 
 fn Field.encode(self, value: Value) -> List<F64> {

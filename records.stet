@@ -3,9 +3,9 @@
 part of roast_model
 
 import time
-import type_parts { End, Nothing, Range, Refused, Rule, Unmet }
+import type_parts { Nothing, Range, Refused, Rule, Unmet }
 import ./conditions
-import ./encoding { Field, OpenEnd, Value }
+import ./encoding { Field, Limit, Value }
 
 // A type that a roast's field can have. A program's types meet this without saying so.
 pub trait Setting reads, builds {
@@ -20,6 +20,9 @@ pub trait Setting reads, builds {
       refusal.field == field.name
         and if is_within(Self.number_in(cell), field) { refusal.reason is :breaks_rule(_) }
     }
+
+  // Decides in the type's own terms, for a value whose float is the same as the limit's.
+  internal is_past(self, limit: Limit) -> Bool
 
   // The number that a cell spells, whatever the bounds are. It's none for a choice.
   internal spec number_in(cell: Str) -> F64?
@@ -39,6 +42,10 @@ Int is Setting {
   fn value(self) -> Value { :number(F64(self)) }
   spec fn number_in(cell: Str) -> F64? { cell.to_int().map(whole => F64(whole)) }
 
+  fn is_past(self, limit: Limit) -> Bool {
+    limit.words.to_int() is some(end) and limit.leaves_out(self, end)
+  }
+
   fn read(field: Field, cell: Str) -> Int {
     whole = cell.to_int() else fail unreadable(field.name, cell, "a whole number")
     field.check(F64(whole))
@@ -50,6 +57,7 @@ F64 is Setting {
   fn declared() -> Declared { :number([], "") }
   fn value(self) -> Value { :number(self) }
   spec fn number_in(cell: Str) -> F64? { cell.to_float() }
+  fn is_past(self, limit: Limit) -> Bool { limit.is_open }
 
   fn read(field: Field, cell: Str) -> F64 {
     number = cell.to_float() else fail unreadable(field.name, cell, "a number")
@@ -63,6 +71,10 @@ Duration is Setting {
   fn value(self) -> Value { :number(@float_seconds()) }
   spec fn number_in(cell: Str) -> F64? { time.parse_duration(cell)?.float_seconds() }
 
+  fn is_past(self, limit: Limit) -> Bool {
+    time.parse_duration(limit.words) is some(end) and limit.leaves_out(self, end)
+  }
+
   fn read(field: Field, cell: Str) -> Duration {
     duration =
       time.parse_duration(cell) else fail unreadable(field.name, cell, "a duration, such as 9m30s")
@@ -75,6 +87,10 @@ every Decimal is Setting {
   fn declared() -> Declared { :number([], "") }
   fn value(self) -> Value { :number(nearest_float(self)) }
   spec fn number_in(cell: Str) -> F64? { Self.read(cell).map(nearest_float) }
+
+  fn is_past(self, limit: Limit) -> Bool {
+    Self.read(limit.words) is some(end) and limit.leaves_out(@units, end.units)
+  }
 
   fn read(field: Field, cell: Str) -> Self {
     decimal = Self.read(cell) else fail unreadable(
@@ -93,6 +109,7 @@ fn nearest_float<D: Decimal>(decimal: D) -> F64 { F64.from_decimal(decimal.units
 
 Bool is Setting {
   fn declared() -> Declared { :choice(["false", "true"]) }
+  fn is_past(self, _limit: Limit) -> Bool { false }
   spec fn number_in(cell: Str) -> F64? { none }
 
   fn value(self) -> Value {
@@ -120,6 +137,7 @@ every variant of Nothing is Setting {
   }
 
   fn declared() -> Declared { :choice(options) }
+  fn is_past(self, _limit: Limit) -> Bool { false }
   spec fn number_in(cell: Str) -> F64? { none }
 
   fn value(self) -> Value {
@@ -149,6 +167,11 @@ every wrapper of Setting is Setting {
 
   fn value(self) -> Value {
     for part<F> in Self { return self[part].value() }
+    panic("a wrapper has one part")
+  }
+
+  fn is_past(self, limit: Limit) -> Bool {
+    for part<F> in Self { return self[part].is_past(limit) }
     panic("a wrapper has one part")
   }
 
@@ -233,8 +256,8 @@ fn field_from(name: Str, declared: Declared) -> Field {
   match declared {
     :choice(options) => Field { name, kind: :choice(options) }
     :number(rules, unit) => {
-      bounds = tightest_bounds(name, rules.map(rule => range_of(name, rule)), unit)
-      Field { name, kind: :number(bounds), open_ends: rules.flat_map(open_ends_of) }
+      limits = rules.flat_map(rule => limits_of(range_of(name, rule), wording_of(rule)))
+      Field { name, kind: :number(tightest_bounds(name, limits, unit)), limits }
     }
   }
 }
@@ -248,9 +271,9 @@ fn range_of(name: Str, rule: Rule) -> Range {
 
 // An open end, as in `0.0 < it`, scales as a closed one does. The type itself refuses a value on
 // it.
-fn tightest_bounds(name: Str, ranges: [Range], unit: Str) -> Bounds {
-  low = ranges.filter_map(range => range.low).map(number_at).max()
-  high = ranges.filter_map(range => range.high).map(number_at).min()
+fn tightest_bounds(name: Str, limits: [Limit], unit: Str) -> Bounds {
+  low = limits.filter(limit => limit.is_lower).map(limit => limit.number).max()
+  high = limits.filter(limit => not limit.is_lower).map(limit => limit.number).min()
   (some(lowest), some(highest)) = (low, high) else fail Refused {
     message: "`{name}` needs a lower and an upper bound to be scaled by, as in `where 0 <= it <= 9`.",
   }
@@ -262,17 +285,25 @@ fn tightest_bounds(name: Str, ranges: [Range], unit: Str) -> Bounds {
   Bounds { low: lowest, high: highest, unit }
 }
 
-fn open_ends_of(rule: Rule) -> List<OpenEnd> {
-  range = rule.range else return []
-  [range.low, range.high]
-    .filter_map(end => end)
-    .filter(end => end.is_open)
-    .map(end => OpenEnd { number: number_at(end), rule: wording_of(rule) })
+fn limits_of(range: Range, rule: Str) -> List<Limit> {
+  var limits = List<Limit>()
+  for (given, is_lower) in [(range.low, true), (range.high, false)] {
+    end = given else continue
+    words = end.words.replace("_", "")
+    limits.push(Limit {
+      number: number_in_bound(words),
+      words,
+      is_lower,
+      is_open: end.is_open,
+      rule,
+    })
+  }
+
+  limits
 }
 
 // A duration is counted in seconds, as its values are.
-fn number_at(end: End) -> F64 {
-  words = end.words.replace("_", "")
+fn number_in_bound(words: Str) -> F64 {
   words.to_float()
     else time.parse_duration(words)?.float_seconds()
     else panic("a bound is a number or a duration")
@@ -284,21 +315,28 @@ fn values_of<R: record of Setting>(roast: R) -> List<Value> {
   values
 }
 
+// A value whose float is within its bounds may still be on an open end, or just past one.
+fn refusal_at_limit<F: Setting>(field: Field, setting: F) -> Refusal? {
+  :number(number) = setting.value() else return none
+  limit = try field.limits.first_where(limit => limit.number == number and setting.is_past(limit))
+  Refusal { field: field.name, reason: :breaks_rule(limit.rule) }
+}
+
 // `cell_of` is asked for each field's text, by the field's position in the record.
 fn record_from<R: Owned + record of Setting>(cell_of: fn(Size) -> Text fails Refusal) -> R {
-  // The record itself decides whether a value is on an open end, since a float can't tell some
-  // Decimals from one. But it only does that last, so this is kept to name the right field.
-  var on_open_end: Refusal? = none
+  // The record itself decides whether a value at a limit is refused, since the words of a named
+  // constant may be rounded. But it only does that last, so this is kept to name the right field.
+  var at_limit: Refusal? = none
 
   (R {
     for part<F> => {
       field = fields_of<R>[part.index]
       setting = F.read(field, cell_of(part.index).trim())
-      if on_open_end is none { on_open_end = field.open_end_refusal(setting.value()) }
+      if at_limit is none { at_limit = refusal_at_limit(field, setting) }
       setting
     }
   }) catch e {
-    fail on_open_end else match e {
+    fail at_limit else match e {
       Refusal(refusal) => refusal
       Unmet(unmet) => broken(subjects_of<R>[unmet.rule], R.facts.rules[unmet.rule])
     }

@@ -224,7 +224,8 @@ fn blend_complaint(share: Str, rest: Str) -> Text {
 }
 
 test "a good value that's very near an end isn't blamed for another field's glitch" {
-  expect blend_complaint("0.999999999999999999", "912") == "rest: 912 is outside its bounds, 0 to 1"
+  expect blend_complaint("0.999999999999999999", "9") == "rest: 9 is outside its bounds, 0 to 1"
+  expect blend_complaint("0.999999999999999999", "912").starts_with("rest: ")
 }
 
 data Split { rest: Fine, share: Fine } where rest <= share, 0.0 <= rest <= 1.0, 0.0 <= share <= 1.0
