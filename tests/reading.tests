@@ -114,6 +114,13 @@ test "options that differ only in their capitals are told apart" {
   expect read_roast<Lot>([("grade", grade.name)]).grade == grade
 }
 
+test "a cell that could be either of two options is refused" {
+  expect read_roast<Lot>([("grade", "AA")]) fails Refusal {
+    field: "grade",
+    reason: :unreadable(..),
+  }
+}
+
 data Drop { end: Charge, end_probe: Charge }
 
 test "a field whose name starts with another's gets its own value" {
