@@ -1,4 +1,4 @@
-import roast_model { Refusal, encode, read_roast }
+import roast_model { Refusal, Setting, column_names, encode, read_roast }
 import ./sample { Charge, Origin, Roast }
 
 fn cells_of(roast: Roast) -> List<(Text, Text)> {
@@ -119,6 +119,21 @@ test "a cell that could be either of two options is refused" {
     field: "grade",
     reason: :unreadable(..),
   }
+}
+
+type Screen = ab | aB | pb | peaBerry
+type ScreenReversed = peaBerry | pb | aB | ab
+data Sieved { screen: Screen }
+data SievedReversed { screen: ScreenReversed }
+
+fn option_read<R: Owned + record of Setting>(cell: Str) -> Text? {
+  columns = encode(read_roast<R>([("screen", cell)]) catch _ { return none })
+  column_names<R>()[columns.find(1.0) else panic("one option is chosen")]
+}
+
+test "the order of a choice's options never decides how a cell is read" {
+  cell = each("a", "A", "p", "P", "pea", "PEA") + each("b", "B", "berry", "Berry")
+  expect option_read<Sieved>(cell) == option_read<SievedReversed>(cell)
 }
 
 data Drop { end: Charge, end_probe: Charge }
