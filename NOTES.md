@@ -35,6 +35,7 @@
 - Every field has to be given once, even if it has a default. An empty cell is a missing value.
 - Spaces around a cell or a column's name are ignored, and so are columns that aren't fields, even
   if they share a name. Otherwise a name has to match its field's exactly.
+- An option may be written in any capitals, unless it could then be either of two.
 - A duration needs its units, since `9:30` could be minutes or hours. A Decimal with too many places
   is refused, and not rounded. An F64 is read as the nearest float, and a duration is rounded down
   to a microsecond, before their bounds are checked.

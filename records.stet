@@ -136,6 +136,11 @@ every variant of Nothing is Setting {
     names
   }
 
+  fn only_option_like(cell: Str) -> Size? {
+    if options.count(option => option.equals_no_case_ascii(cell)) > 1 { return none }
+    options.find_where(option => option.equals_no_case_ascii(cell))
+  }
+
   fn declared() -> Declared { :choice(options) }
   fn is_past(self, _limit: Limit) -> Bool { false }
   spec fn number_in(cell: Str) -> F64? { none }
@@ -149,7 +154,7 @@ every variant of Nothing is Setting {
   fn read(field: Field, cell: Str) -> Self {
     // An exact match comes first, since two options may differ only in their capitals.
     chosen = options.find_where(option => option == cell)
-      else options.find_where(option => option.equals_no_case_ascii(cell))
+      else only_option_like(cell)
       else fail unreadable(field.name, cell, "one of {options.join(", ")}")
 
     match chosen {
