@@ -63,7 +63,14 @@ pub fn Model.predict<R: record of Setting>(self, plan: R) -> Prediction {
   claim 0.0 < result.chance < 1.0
   claim result.adds_up()
   claim result.pushes.size == fields_of<R>.size
-  claim every at, push in result.pushes { push.field == fields_of<R>[at].name }
+  claim every at, push in result.pushes {
+    push.field == fields_of<R>[at].name and push.log_odds.is_finite()
+  }
+
+  // It's the plan that's scored, by this model, and each field's push comes from its own columns.
+  spec columns = encoding.encode(fields_of<R>, values_of(plan))
+  claim result.baseline == @scorer.baseline
+  claim every at, push in result.pushes { push.log_odds == @scorer.push_for(at, columns[at]) }
 
   @scorer.predict(fields_of<R>, encoding.encode(fields_of<R>, values_of(plan)))
 }

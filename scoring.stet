@@ -10,7 +10,7 @@ type Weight = F64 where -1e12 <= it <= 1e12
 type Term { weight: Weight, average: F64 } where 0.0 <= average <= 1.0
 
 // There's a list of terms for each field. The baseline is the log odds of the average batch.
-pub type Scorer { baseline: Weight, terms: List<List<Term>> }
+pub type Scorer { pub readonly baseline: Weight, terms: List<List<Term>> }
 
 // `log_odds` is what a field added to the log odds of a pass, compared with the average logged
 // batch. So a push of -0.7 about halves the odds, and one of 0.7 about doubles them.
@@ -118,7 +118,7 @@ pub spec fn Prediction.adds_up(self) -> Bool {
   not log_odds.is_nan() and @chance == chance_of(log_odds)
 }
 
-spec fn Scorer.push_for(self, at: Int, columns: [F64]) -> F64? {
+pub spec fn Scorer.push_for(self, at: Int, columns: [F64]) -> F64? {
   terms = try @terms.get(at)
   if terms.size != columns.size { return none }
   range_list(0, terms.size).sum(i => terms[i].weight * (columns[i] - terms[i].average))
