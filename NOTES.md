@@ -9,13 +9,25 @@
   the logs' means and whose choices are mixed as in the logs. Its chance isn't the logs' pass rate.
 - SPEC.md doesn't say which ways of writing a bound count. Only plain ranges can be read, so a record
   with another kind, such as `fan is 1..=5`, doesn't build, and isn't scaled by a guess.
+- Should very wide bounds be allowed to hide a setting? Take 60 batches with development times from
+  60s to 119s, where all those under 90s failed. A plan of 60s gets a 0.6% chance with bounds of 0s
+  to 6m, 5.2% with 0s to 1h, and 49.6% with 0s to 24h. That's the 1% rule below. Without it, a fluke
+  in the last digit of a steady setting would decide every plan that moved it. Or `train` could fail.
+- Should a quoted cell be allowed to run over several lines? It's valid CSV, so it is. But in a log
+  that's typed by hand, two lines with a ditto mark (`"`) for a note become one batch, and nothing
+  is reported. Refusing such cells would also refuse a spreadsheet's notes of several lines.
+- Should a record build if it gives several fields to one function, as `max(fan, gas) <= 5` does? It
+  builds, and the rule is enforced. But a bound that's inside it doesn't scale, and its refusal
+  names the record. The alternative is to stop the build, which would rule out `in_order(a, b)` too.
+- Is 14m0.0000009s beyond a bound of 14m? It's accepted as 14m, since a Duration can't hold the rest.
+  Refusing finer durations would also refuse a sensor's 95.3333333s.
 
 ## What must always hold
 1. Every scaled number lies between 0 and 1.
 2. An encoded roast has exactly one 1 among the columns of each choice, and 0 in the others.
 3. A roast with a value outside its declared bounds is refused, never pulled into range, and the
-   refusal names that field. A value within its bounds isn't refused for them. No bound on a single
-   field is passed over in silence.
+   refusal names that field. A value within its bounds isn't refused for them. Apart from gaps and
+   steps, no condition or part of one that bounds a single field is passed over in silence.
 4. Every predicted chance is strictly between 0 and 1.
 5. The pushes explain the whole prediction: with the baseline, they add up to it.
 6. No logged batch is left out of training without my being told.
@@ -41,8 +53,13 @@
   to a microsecond, before their bounds are checked.
 - A log fails as a whole, even when lines may be skipped, if its header lacks or repeats a field or
   `passed`, if a line has more or fewer cells than the header, or if it isn't valid CSV.
-- A log's blank lines are skipped. A quoted cell may run over several lines, which are then one batch.
+- A number that's too large for its type is refused as unreadable.
+- A bound that's a named constant is only known to a float's 17 digits when a refusal is named. So
+  if it has more, the wrong field may be named in a roast that's refused anyway.
+- A log's empty lines are skipped, but one with only spaces has too few cells. A quoted cell may
+  run over several lines, which are then one batch.
 - A record doesn't build if it has a field called `passed`, or a number whose bounds are equal.
 - Nor does it build if a condition, or a part of one, is about just one number and isn't a plain
   range, since that may be a bound. A gap (`fan != 3`), a step (`fan % 5 == 0`) and a test for NaN
-  or infinity are allowed. A condition on several fields at once is never taken for a bound.
+  or infinity are allowed, and don't change the scaling, even if they rule out an end of the range.
+  A condition on several fields at once is never taken for a bound.

@@ -85,6 +85,10 @@ You can also have steps and gaps, such as `fan % 5 == 0` and `fan != 3`, and rul
 fields, such as `crack <= drop`. They're enforced, but don't change the scaling. So don't put a
 bound inside a function that's given several fields, where the package can't see it.
 
+Keep the bounds near what's really possible. If they're over 100 times as wide as a setting's usual
+variation, the model plays that setting down. It all but ignores a development time whose bounds are
+`0s` and `24h`.
+
 The model is linear, so to it more of a setting is always better or always worse. It can't see a
 sweet spot, with failures on both sides. Trust it most near the settings that you've logged.
 
@@ -105,11 +109,12 @@ For any fields and bounds:
 
 The calls that take your record are proved for this package's own sample records, and not for yours.
 Between them, those have every type in the table above. By the bounds that the package found:
-- `encode` returns that row, and `predict` such a prediction.
+- `encode` returns that row, and `predict` such a prediction, from the plan's own columns.
 - If `read_roast` accepts a roast, each field was given once under its exact name, and each number
   is the one that was given and is within its bounds. A number that's out of bounds is refused by
   its field's name, unless an earlier field is refused first. One that's given once and is within
-  them can only be blamed for breaking a rule.
+  them can only be blamed for breaking a rule. All of this compares numbers as floats, after a
+  duration is rounded down to a microsecond.
 - If a log is read, each row after the header is read once, and is either kept or handed on to be
   reported. `read_log` returns as many batches as there are rows.
 - `train` fails exactly when one of the outcomes is missing. Otherwise it encodes every batch, and
@@ -124,10 +129,11 @@ accepted exactly when both are given once and are within their declared bounds.
 - For other records, finding the bounds and options is tested. So is stopping the build at a bound
   that can't be read, which goes by the text of the condition.
 - Tests show that good roasts of other records, and good logs, are accepted. They also cover reading
-  a choice, taking each field from its own column of a log, and that your `report` gets each refused
-  line with its number.
+  a choice, taking each field from its own column of a log, refusing a log's number by its field's
+  name, and that your `report` gets each refused line with its number.
 - Your record's own `where` is checked on every roast that's read, which covers open ends, steps,
-  gaps and rules about several fields. Which name such a refusal has is tested.
+  gaps, rules about several fields, and numbers that a float can't tell from a bound. That such a
+  refusal names the field which is really at fault is tested.
 - Tests show that training finds the best fit for all of its batches, and recovers the chances
   behind simulated logs. That the learned weights are finite is checked whenever a model is trained.
 - The logistic curve, which turns log odds into a chance, is tested. A chance can't be 0 or 1
