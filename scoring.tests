@@ -1,3 +1,5 @@
+import ./encoding { Bounds }
+
 test "a prediction is shown with its worst push first" {
   pushes = [("fan", 0.5), ("gas", -0.001), ("drum", -12.345678)].map(((field, log_odds)) => Push {
     field,
@@ -15,4 +17,42 @@ test "a prediction is shown with its worst push first" {
 test "no chance is shown as 0% or 100%" {
   expect percent(0.00004) == "under 0.1%" and percent(0.001) == "0.1%"
   expect percent(0.99996) == "over 99.9%" and percent(0.999) == "99.9%"
+}
+
+// Learns from batches of one number that has these bounds, and scores a plan.
+fn predict_within(low: F64, high: F64, logged: [(F64, Bool)], plan: F64) -> Prediction {
+  fields = [Field { name: "end", kind: :number(Bounds { low, high }) }]
+  examples = logged.map(((number, passed)) => Example {
+    columns: encoding.encode_row(fields, [:number(number)]),
+    passed,
+  })
+
+  Scorer.learn(fields, examples).predict(fields, encoding.encode(fields, [:number(plan)]))
+}
+
+type Offset = Int where -9 <= it <= 9
+type Share = F64 where 0.0 <= it <= 1.0
+
+test "wider bounds change no chance and no push" (
+  offsets: List<(Offset, Bool)>,
+  planned: Offset,
+  below: Share,
+  above: Share,
+) {
+  (usual, step) = (each(-40.0, 0.0, 208.0), each(0.001, 1.0, 50.0))
+  logged = (offsets + [(-1, true), (1, false)]).map(
+    ((offset, passed)) => (usual + step * F64(offset), passed)
+  )
+  (low, high, plan) = (usual - 10.0 * step, usual + 10.0 * step, usual + step * F64(planned))
+  snug = predict_within(low, high, logged, plan)
+
+  // The widest of these brings a billionth of the range close to the greater of the other measures.
+  mean = logged.sum(batch => batch.0) / F64(logged.size)
+  deviation = (logged.sum(batch => (batch.0 - mean).powi(2)) / F64(logged.size)).sqrt()
+  room = max(deviation, mean.abs() / 200.0) * each(1e2, 1e5, 4.9e8)
+  wide = predict_within(low - below * room, high + above * room, logged, plan)
+
+  push = snug.pushes[0].log_odds
+  expect (wide.chance - snug.chance).abs() < 1e-6
+  expect (wide.pushes[0].log_odds - push).abs() < 1e-6 * max(push.abs(), 1.0)
 }
