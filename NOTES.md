@@ -9,10 +9,6 @@
   the logs' means and whose choices are mixed as in the logs. Its chance isn't the logs' pass rate.
 - SPEC.md doesn't say which ways of writing a bound count. Only plain ranges can be read, so a record
   with another kind, such as `fan is 1..=5`, doesn't build, and isn't scaled by a guess.
-- Should very wide bounds be allowed to hide a setting? Take 60 batches with development times from
-  60s to 119s, where all those under 90s failed. A plan of 60s gets a 0.6% chance with bounds of 0s
-  to 6m, 5.2% with 0s to 1h, and 49.6% with 0s to 24h. That's the 1% rule below. Without it, a fluke
-  in the last digit of a steady setting would decide every plan that moved it. Or `train` could fail.
 - Should a quoted cell be allowed to run over several lines? It's valid CSV, so it is. But in a log
   that's typed by hand, two lines with a ditto mark (`"`) for a note become one batch, and nothing
   is reported. Refusing such cells would also refuse a spreadsheet's notes of several lines.
@@ -31,13 +27,16 @@
 4. Every predicted chance is strictly between 0 and 1.
 5. The pushes explain the whole prediction: with the baseline, they add up to it.
 6. No logged batch is left out of training without my being told.
+7. Declaring wider bounds for the same logs changes no chance and no push, apart from rounding,
+   until a billionth of the range is the greatest of the three measures below.
 
 ## Other rules
 - Training penalizes half the sum of the squared weights, so that a few batches can't give an
-  extreme answer. For that, a number is measured by its standard deviation in the logs, or by 1% of
-  its range if that's more. So wider bounds change no prediction until they're 100 deviations wide.
-- A field that never varied in the logs has no push. An option that never occurred counts as the
-  plain average of those that did.
+  extreme answer. For that, a number is measured by the greatest of these, in its own units: its
+  standard deviation in the logs, 0.5% of its mean there without the sign, and a billionth of its
+  range.
+- A field that never varied in the logs has no push, even if it was always 0. An option that never
+  occurred counts as the plain average of those that did.
 - A chance stays at least 2^-53 from 0 and from 1. Beyond 0.1% and 99.9%, it's shown as "under 0.1%"
   or "over 99.9%".
 - Of several bounds on one field, the tightest apply. A value on an open end is refused.

@@ -85,9 +85,8 @@ You can also have steps and gaps, such as `fan % 5 == 0` and `fan != 3`, and rul
 fields, such as `crack <= drop`. They're enforced, but don't change the scaling. So don't put a
 bound inside a function that's given several fields, where the package can't see it.
 
-Keep the bounds near what's really possible. If they're over 100 times as wide as a setting's usual
-variation, the model plays that setting down. It all but ignores a development time whose bounds are
-`0s` and `24h`.
+A number that varies by less than 0.5% of its size, such as a year, is played down. That keeps a
+fluke in the last digit of a steady setting from deciding a plan.
 
 The model is linear, so to it more of a setting is always better or always worse. It can't see a
 sweet spot, with failures on both sides. Trust it most near the settings that you've logged.
@@ -136,6 +135,9 @@ accepted exactly when both are given once and are within their declared bounds.
   refusal names the field which is really at fault is tested.
 - Tests show that training finds the best fit for all of its batches, and recovers the chances
   behind simulated logs. That the learned weights are finite is checked whenever a model is trained.
+- Tests show that wider bounds change no chance and no push, apart from rounding, until they're a
+  billion times as wide as both the number's standard deviation and 0.5% of its mean. They also show
+  that a field which never varied has no push.
 - The logistic curve, which turns log odds into a chance, is tested. A chance can't be 0 or 1
   because it's held 2^-53 away from both.
 - A script reads and learns from logs of a million batches, which takes a few seconds for each.

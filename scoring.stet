@@ -1,10 +1,11 @@
 // Learns what each encoded column does to the odds of a pass, and scores a planned roast by that.
 
-import ./encoding { Field }
+import ./encoding { Bounds, Field }
 import ./regression { Example, chance_of }
 
-// The penalty keeps a fit far inside this range. It's here to show that no score can be NaN.
-type Weight = F64 where -1e12 <= it <= 1e12
+// The penalty keeps a fit far inside this range, even once it's divided by the least spread. It's
+// here to show that no score can be NaN.
+type Weight = F64 where -1e19 <= it <= 1e19
 
 // A column adds `weight * (its value - average)` to the log odds of a pass.
 type Term { weight: Weight, average: F64 } where 0.0 <= average <= 1.0
@@ -46,21 +47,39 @@ fn signed(number: F64) -> Text {
 }
 
 // A number that hardly varied in the logs is treated as if it had varied by this share of its
-// range. Otherwise a fluke in its last digit would decide every plan that moved it.
-const least_spread = 0.01
+// mean. Otherwise a fluke in its last digit would decide every plan that moved it.
+const least_share_of_mean = 0.005
+
+// This only matters if the bounds are absurdly wide, or the number was always 0.
+const least_share_of_range = 1e-9
+
+// The least spread that a number is measured by. Like `average`, it's a share of the range.
+fn least_spread(bounds: Bounds, average: F64) -> F64 {
+  // A column counts from the lower bound, but the mean's size has to count from 0.
+  mean = average + bounds.low / (bounds.high - bounds.low)
+  max(least_share_of_mean * mean.abs(), least_share_of_range)
+}
+
+// The second sum takes out the first one's rounding error. A tiny spread would magnify that, and
+// give a push to a number that never varied.
+fn average_of(examples: [Example], at: Size) -> F64 {
+  count = F64(examples.size)
+  rough = examples.sum(each => each.columns[at]) / count
+  rough + examples.sum(each => each.columns[at] - rough) / count
+}
 
 // Each example has the columns of all the fields, end to end.
 pub fn Scorer.learn(fields: [Field], take examples: List<Example>) -> Scorer {
   count = F64(examples.size)
-  is_number = fields.flat_map(field => List.filled(field.width(), field.kind is :number(_)))
-  averages = List.filled_by(is_number.size, at => examples.sum(each => each.columns[at]) / count)
+  kinds = fields.flat_map(field => List.filled(field.width(), field.kind))
+  averages = List.filled_by(kinds.size, at => average_of(examples, at))
 
   // The fit penalizes large weights. A number is measured by its spread for that, or else generous
   // bounds would squeeze its values together, and the penalty would hide its effect.
-  spreads = List.filled_by(is_number.size, at => {
-    if not is_number[at] { return 1.0 }
+  spreads = List.filled_by(kinds.size, at => {
+    :number(bounds) = kinds[at] else return 1.0
     variance = examples.sum(each => (each.columns[at] - averages[at]).powi(2)) / count
-    max(variance.sqrt(), least_spread)
+    max(variance.sqrt(), least_spread(bounds, averages[at]))
   })
 
   for edit example in examples {
@@ -133,7 +152,7 @@ fn push_of(terms: [Term], columns: [F64]) -> F64 {
 
   var push = 0.0
   for at, term in terms {
-    invariant push.abs() <= F64(at) * 1e13
+    invariant push.abs() <= F64(at) * 1e20
 
     push += term.weight * (columns[at] - term.average)
   }

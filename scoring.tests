@@ -56,3 +56,17 @@ test "wider bounds change no chance and no push" (
   expect (wide.chance - snug.chance).abs() < 1e-6
   expect (wide.pushes[0].log_odds - push).abs() < 1e-6 * max(push.abs(), 1.0)
 }
+
+test "a billionth of absurd bounds is the measure, once it's the greatest" {
+  // A deviation of 1 is then half the measure, as it is of 0.5% of a mean of 400.
+  absurd = predict_within(-1e9, 1e9, [(-1.0, true), (1.0, false)], 5.0)
+  steady = predict_within(390.0, 410.0, [(399.0, true), (401.0, false)], 405.0)
+  expect steady.chance < 0.3 and (absurd.chance - steady.chance).abs() < 1e-6
+}
+
+test "a number that never varied has no push at all, even if it was always 0" {
+  (low, high) = each((0.0, 300.0), (-50.0, 250.0), (-1e12, 2e12))
+  usual = each(0.0, 1e-7, 208.1)
+  logged = List.filled_by(each(3, 10_000), at => (usual, at % 3 > 0))
+  expect predict_within(low, high, logged, each(low, high)).pushes[0].log_odds == 0.0
+}

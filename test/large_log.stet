@@ -45,6 +45,16 @@ fn plan(charge: Celsius) -> Roast {
 
 fn gentle_slope(charge: F64) -> F64 { 1.0 / (1.0 + ((charge - 200.0) / 5.0).exp()) }
 
+data Absurd { gas: F64 } where 0.0 <= gas <= 1e9
+
+// Weights are greatest when very many batches are told apart by a sliver of their bounds.
+fn learn_from_sliver() -> roast_model.Model<Absurd> {
+  roast_model.train(List.filled_by(5 * batch_count, at => roast_model.Batch {
+    roast: Absurd { gas: 0.0022 * F64(at % 2) },
+    passed: at % 2 == 0,
+  }))
+}
+
 fn main() {
   noisy = learn(gentle_slope)
   chance = noisy.predict(plan(205.0)).chance
@@ -55,4 +65,7 @@ fn main() {
   sharp = learn(charge => if charge < 200.0 { 1.0 } else { 0.0 })
   (cool, hot) = (sharp.predict(plan(100.0)).chance, sharp.predict(plan(260.0)).chance)
   if not (0.999 < cool < 1.0 and 0.0 < hot < 0.001) { panic("the sharp log gave {cool} and {hot}") }
+
+  unlit = learn_from_sliver().predict(Absurd { gas: 0.0 }).chance
+  if not (0.75 < unlit < 0.8) { panic("the sliver gave a chance of {unlit}") }
 }

@@ -16,7 +16,7 @@ fn plain_push(logged: [F64], errors: [F64], planned: F64, range: F64?) -> F64 {
   count = F64(logged.size)
   mean = logged.sum() / count
   deviation = (logged.sum(value => (value - mean) * (value - mean)) / count).sqrt()
-  unit = if range is some(width) { max(deviation, width / 100.0) } else { 1.0 }
+  unit = range.map(width => max(max(deviation, mean.abs() / 200.0), width / 1e9)) else 1.0
 
   var weight = 0.0
   for at, value in logged { weight += errors[at] * (value - mean) / unit }
@@ -66,7 +66,7 @@ fn repetitive_batches(charge_step: F64) -> List<Batch<Roast>> {
   })
 }
 
-test "so do repeated batches, and a number that varied by more or less than 1% of its range" {
+test "so do repeated batches, and a number that varied by more or less than 0.5% of its mean" {
   plan = Roast { charge: 230.0, origin: each(Origin.all), development: 20 }
   expect_best_fit(repetitive_batches(each(0.0, 0.01, 0.8, 1.0, 10.0)), plan)
 }
