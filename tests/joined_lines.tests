@@ -1,5 +1,6 @@
 // A ditto mark is a quote mark to CSV, so two of them join their lines into one row.
 
+import csv
 import roast_model { Batch, RefusedLine, read_log, read_log_skipping }
 
 data Roast { development: Duration, end: F64 } where 0s <= development <= 6m, 150.0 <= end <= 250.0
@@ -47,4 +48,55 @@ test "a note of several lines is read until it has as many commas as the header"
 test "a note of one line may have any number of commas" {
   batches = read_log<Roast>(log_with([`72s,216,"flat, ashy, thin, dry",no`]))
   expect batches.size == 4 and batches[2] == batch(72s, 216.0, false)
+}
+
+data Typed { passed: Bool, has_ditto: Bool, is_after_empty_line: Bool }
+
+test "wherever ditto marks are, each line is kept with its own verdict or is reported" (
+  typed: List<Typed>,
+) {
+  names: List<Text> = ["bag", "development", "end", "note", "passed", "taster"]
+  (column, newline) = (each(0..names.size), each("\n", "\r\n"))
+  var lines: List<Text> = [names.join(",")], logged = List<(Int, Batch<Roast>)>()
+  var marked = List<Int>()
+  for at, entry in typed {
+    if entry.is_after_empty_line { lines.push("") }
+    var cells: List<Text> = ["", "{at}ms", "208", "fine", "{entry.passed}", "Ana"]
+    if entry.has_ditto {
+      cells[column] = `"`
+      marked.push(lines.size + 1)
+    }
+
+    lines.push(cells.join(","))
+    logged.push((lines.size, batch(at * 1ms, 208.0, entry.passed)))
+  }
+
+  log = lines.join(newline)
+  if marked.size % 2 == 1 {
+    expect read_log_skipping<Roast>(log, _ => {}) fails csv.ParseError { kind: :unclosed_quote, .. }
+    return
+  }
+
+  // Only the lines from one ditto mark to the next are given up.
+  spans = List.filled_by(marked.size / 2, pair => (marked[2 * pair], marked[2 * pair + 1]))
+  var reports = List<RefusedLine>()
+  kept = read_log_skipping<Roast>(log, refused => reports.push(refused))
+  expect reports.size == spans.size
+  for at, (first, last) in spans {
+    expect reports[at].line == first and reports[at].refusal.field == names[column]
+    expect "{reports[at]}".contains("lines {first} to {last},")
+  }
+
+  others = logged.filter(((line, _)) => not spans.any(((first, last)) => first <= line <= last))
+  expect kept == others.map(pair => pair.1)
+}
+
+test "a quote mark in the header doesn't swallow the first batch" {
+  log = "development,end,passed,\"note\n72s,216,no,\"\n101s,208,yes,fine"
+  expect read_log<Roast>(log) fails RefusedLine { line: 1, .. }
+
+  var reports = List<Text>()
+  expect read_log_skipping<Roast>(log, refused => reports.push("{refused}"))
+    == [batch(101s, 208.0, true)]
+  expect reports.size == 1 and reports[0].contains("lines 1 to 2,")
 }
