@@ -9,9 +9,6 @@
   the logs' means and whose choices are mixed as in the logs. Its chance isn't the logs' pass rate.
 - SPEC.md doesn't say which ways of writing a bound count. Only plain ranges can be read, so a record
   with another kind, such as `fan is 1..=5`, doesn't build, and isn't scaled by a guess.
-- Should a quoted cell be allowed to run over several lines? It's valid CSV, so it is. But in a log
-  that's typed by hand, two lines with a ditto mark (`"`) for a note become one batch, and nothing
-  is reported. Refusing such cells would also refuse a spreadsheet's notes of several lines.
 - Should a record build if it gives several fields to one function, as `max(fan, gas) <= 5` does? It
   builds, and the rule is enforced. But a bound that's inside it doesn't scale, and its refusal
   names the record. The alternative is to stop the build, which would rule out `in_order(a, b)` too.
@@ -26,7 +23,7 @@
    steps, no condition or part of one that bounds a single field is passed over in silence.
 4. Every predicted chance is strictly between 0 and 1.
 5. The pushes explain the whole prediction: with the baseline, they add up to it.
-6. No logged batch is left out of training without my being told.
+6. No logged batch is left out of training, or given another's verdict, without my being told.
 7. Declaring wider bounds for the same logs changes no chance and no push, apart from rounding,
    until a billionth of the range is the greatest of the three measures below.
 
@@ -55,8 +52,11 @@
 - A number that's too large for its type is refused as unreadable.
 - A bound that's a named constant is only known to a float's 17 digits when a refusal is named. So
   if it has more, the wrong field may be named in a roast that's refused anyway.
-- A log's empty lines are skipped, but one with only spaces has too few cells. A quoted cell may
-  run over several lines, which are then one batch.
+- A log's empty lines are skipped, but one with only spaces has too few cells. A line ends at LF or
+  CR LF, so a lone CR in a quoted cell doesn't make it run over a line.
+- A row is checked for joined lines after its cells are counted, and before any of its values. So is
+  the header, once its columns are found. If it's refused, `read_log_skipping` reports it and goes
+  on with those columns.
 - A record doesn't build if it has a field called `passed`, or a number whose bounds are equal.
 - Nor does it build if a condition, or a part of one, is about just one number and isn't a plain
   range, since that may be a bound. A gap (`fan != 3`), a step (`fan % 5 == 0`) and a test for NaN

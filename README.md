@@ -91,6 +91,19 @@ fluke in the last digit of a steady setting from deciding a plan.
 The model is linear, so to it more of a setting is always better or always worse. It can't see a
 sweet spot, with failures on both sides. Trust it most near the settings that you've logged.
 
+## Notes and ditto marks
+
+A quoted cell may run over several lines, as a spreadsheet's note does. But two ditto marks (`"`)
+also quote all that's between them, which would make one batch of several. So a row is refused if it
+runs over several lines, and its cells hold, between them, at least as many commas as separate the
+header's names. The refusal names the column of the first cell that runs over a line:
+
+```
+line 4: note: runs over lines 4 to 5, which a quote mark may have joined
+```
+`read_log` fails with it. `read_log_skipping` reports it once, learns from none of those lines, and
+goes on. If it's a real note, put it on one line or take out some commas.
+
 ## What's proved
 
 Each of these is about calls that return or fail. That the package never panics isn't proved.
@@ -130,6 +143,8 @@ accepted exactly when both are given once and are within their declared bounds.
 - Tests show that good roasts of other records, and good logs, are accepted. They also cover reading
   a choice, taking each field from its own column of a log, refusing a log's number by its field's
   name, and that your `report` gets each refused line with its number.
+- The proofs count a log's rows, and not its lines. That lines which ditto marks have joined are
+  refused, and the others kept with their own verdicts, is tested.
 - Your record's own `where` is checked on every roast that's read, which covers open ends, steps,
   gaps, rules about several fields, and numbers that a float can't tell from a bound. That such a
   refusal names the field which is really at fault is tested.

@@ -22,7 +22,7 @@ pub fn Limit.leaves_out<T: Ordered>(self, value: T, end: T) -> Bool {
 pub type Value = number(F64) | option(Int)
 
 // Why a roast was refused. If it broke a rule about several fields, such as one that compares two,
-// `field` is the record's name.
+// `field` is the record's name. For a log's joined lines, it may be any column's.
 pub data Refusal { field: Text, reason: Reason }
 
 pub type Reason =
@@ -31,6 +31,7 @@ pub type Reason =
   | breaks_rule(rule: Text)
   | missing
   | repeated
+  | joined_lines(first: Size, last: Size)
 
 Refusal is Shown {
   fn text(self) -> Text {
@@ -41,6 +42,8 @@ Refusal is Shown {
       :breaks_rule(rule) => "breaks the rule \"{rule}\""
       :missing => "has no value"
       :repeated => "is given more than once"
+      :joined_lines(first, last) =>
+        "runs over lines {first} to {last}, which a quote mark may have joined"
     }
 
     "{@field}: {problem}"

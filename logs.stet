@@ -30,7 +30,7 @@ pub fn read_log_skipping<R: Owned + record of Setting, E>(
   report: fn(RefusedLine) fails E,
 ) -> List<Batch<R>> fails E | RefusedLine | csv.ParseError {
   // Each row after the header is read once, in order, and is then either kept or reported.
-  claim before batch_from(row, _) {
+  claim before batch_from(row, _, _) {
     rows_in(text).get(batch_from.calls.size + 1) is some(cells)
       and csv.has_same_cells([row], [cells])
   } except [report]
@@ -45,6 +45,11 @@ pub fn read_log_skipping<R: Owned + record of Setting, E>(
   header: List<Text> = if reader.next() { reader.row.map(name => name.trim()) } else { [] }
   layout = layout_of<R>(header) catch refusal { fail RefusedLine { line: reader.line, refusal } }
 
+  // A quote mark in the header can swallow batches too. The columns are still where it says.
+  check_not_joined(reader.row, reader.line, header) catch refusal {
+    report(RefusedLine { line: reader.line, refusal })
+  }
+
   var batches = List<Batch<R>>()
   while reader.next() {
     invariant batches.size + report_line.calls.size == batch_from.calls.size
@@ -55,7 +60,7 @@ pub fn read_log_skipping<R: Owned + record of Setting, E>(
       fail csv.ParseError { line: reader.line, kind: :wrong_cell_count }
     }
 
-    batch = batch_from<R>(reader.row, layout) catch refusal {
+    batch = batch_from<R>(reader.row, reader.line, layout) catch refusal {
       report_line(RefusedLine { line: reader.line, refusal }, report)
       continue
     }
@@ -74,19 +79,32 @@ spec fn rows_in(text: Str) -> List<List<List<u8>>> {
 // A claim can count the calls of this, as it can't those of a closure.
 fn report_line<E>(refused: RefusedLine, report: fn(RefusedLine) fails E) fails E { report(refused) }
 
-// Which of a log's columns has each field, in the record's order, and which has the outcome.
-data Layout { fields: List<Size>, outcome: Size }
+// A log's columns: which has each field, in the record's order, and which has the outcome.
+data Layout { header: List<Text>, fields: List<Size>, outcome: Size }
 
 fn layout_of<R: record of Setting>(header: [Text]) -> Layout {
   Layout {
+    header,
     fields: fields_of<R>.map(field => position_of(field.name, header)),
     outcome: position_of(outcome_column, header),
   }
 }
 
-fn batch_from<R: Owned + record of Setting>(row: [Text], layout: Layout) -> Batch<R> {
+fn batch_from<R: Owned + record of Setting>(row: [Text], line: Size, layout: Layout) -> Batch<R> {
+  check_not_joined(row, line, layout.header)
+
   Batch {
     roast: record_from<R>(at => row[layout.fields[at]]),
     passed: read_bool(outcome_column, row[layout.outcome].trim()),
+  }
+}
+
+// Two ditto marks quote all that's between them, which includes a whole line's worth of commas. A
+// real note of several lines seldom has that many. The row starts at `line`.
+fn check_not_joined(row: [Text], line: Size, header: [Text]) fails Refusal {
+  column = row.find_where(cell => cell.has('\n')) else return
+  if row.sum(cell => cell.count(",")) >= header.size - 1 {
+    last = line + row.sum(cell => cell.count("\n"))
+    fail Refusal { field: header[column], reason: :joined_lines(line, last) }
   }
 }

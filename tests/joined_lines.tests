@@ -1,7 +1,7 @@
 // A ditto mark is a quote mark to CSV, so two of them join their lines into one row.
 
 import csv
-import roast_model { Batch, RefusedLine, read_log, read_log_skipping }
+import roast_model { Batch, Refusal, RefusedLine, read_log, read_log_skipping }
 
 data Roast { development: Duration, end: F64 } where 0s <= development <= 6m, 150.0 <= end <= 250.0
 
@@ -99,4 +99,24 @@ test "a quote mark in the header doesn't swallow the first batch" {
   expect read_log_skipping<Roast>(log, refused => reports.push("{refused}"))
     == [batch(101s, 208.0, true)]
   expect reports.size == 1 and reports[0].contains("lines 1 to 2,")
+}
+
+test "commas and line breaks count in every cell, and the first cell with a break is named" {
+  log = "bag,development,end,note,passed,taster\n\"a,b,c\",72s,216,\"\nflat,\",no,\"Ana,\n\nBo,\""
+  expect read_log<Roast>(log) fails RefusedLine { line: 2, refusal }
+    and refusal == Refusal { field: "note", reason: :joined_lines(2, 5) }
+}
+
+test "a header's name may have commas or several lines, and only its separators count" {
+  header = "development,end,\"note,\nif any\",passed"
+  expect read_log<Roast>("{header}\n72s,216,\"a,b,\nc\",no") == [batch(72s, 216.0, false)]
+  expect read_log<Roast>("{header}\n72s,216,\"a,b,\nc,d\",no") fails RefusedLine { line: 3, .. }
+}
+
+test "ditto marks in different columns still fail the whole log" {
+  log = log_with([`72s,216,",no`, `104s,",fine,yes`])
+  expect read_log_skipping<Roast>(log, _ => {}) fails csv.ParseError {
+    line: 4,
+    kind: :wrong_cell_count,
+  }
 }
