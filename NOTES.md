@@ -1,19 +1,6 @@
 # Notes
 
 ## Open questions
-- SPEC.md gives no bounds, origins or processes. So the package has none of its own, and each
-  program declares its record.
-- SPEC.md has the log record hold the panel's verdict. A planned roast has none yet, so the declared
-  record holds only the settings, and a `Batch` pairs it with `passed`.
-- SPEC.md doesn't say what a push is measured from. It's the average logged batch, whose numbers are
-  the logs' means and whose choices are mixed as in the logs. Its chance isn't the logs' pass rate.
-- SPEC.md doesn't say which ways of writing a bound count. Only plain ranges can be read, so a record
-  with another kind, such as `fan is 1..=5`, doesn't build, and isn't scaled by a guess.
-- Should a record build if it gives several fields to one function, as `max(fan, gas) <= 5` does? It
-  builds, and the rule is enforced. But a bound that's inside it doesn't scale, and its refusal
-  names the record. The alternative is to stop the build, which would rule out `in_order(a, b)` too.
-- Is 14m0.0000009s beyond a bound of 14m? It's accepted as 14m, since a Duration can't hold the rest.
-  Refusing finer durations would also refuse a sensor's 95.3333333s.
 
 ## What must always hold
 1. Every scaled number lies between 0 and 1.
@@ -28,6 +15,11 @@
    until a billionth of the range is the greatest of the three measures below.
 
 ## Other rules
+- The package has no bounds or options of its own. Each program declares its record.
+- `passed` belongs to the `Batch`. The declared record holds only the settings, since a planned
+  roast has no verdict yet.
+- Pushes are measured from the average logged batch, whose numbers are the logs' means and whose
+  choices are mixed as in the logs. Its chance isn't the logs' pass rate.
 - Training penalizes half the sum of the squared weights, so that a few batches can't give an
   extreme answer. For that, a number is measured by the greatest of these, in its own units: its
   standard deviation in the logs, 0.5% of its mean there without the sign, and a billionth of its
@@ -59,6 +51,8 @@
   on with those columns.
 - A record doesn't build if it has a field called `passed`, or a number whose bounds are equal.
 - Nor does it build if a condition, or a part of one, is about just one number and isn't a plain
-  range, since that may be a bound. A gap (`fan != 3`), a step (`fan % 5 == 0`) and a test for NaN
-  or infinity are allowed, and don't change the scaling, even if they rule out an end of the range.
-  A condition on several fields at once is never taken for a bound.
+  range, since that may be a bound. That includes `fan is 1..=5` and `is_even(fan)`. A gap
+  (`fan != 3`), a step (`fan % 5 == 0`) and a test for NaN or infinity are allowed, and don't change
+  the scaling, even if they rule out an end of the range.
+- A condition on several fields at once, even `max(fan, gas) <= 5`, is never taken for a bound. It's
+  enforced, doesn't scale, and names the record.
