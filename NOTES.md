@@ -1,6 +1,16 @@
 # Notes
 
 ## Open questions
+- Should joined lines be caught even if one of them also lacks a cell? Under a header of four names,
+  `72s,216,"` and then `104s,207,",yes` hold only 2 commas, like a real note. So they're read as one
+  batch that passed, with no report, which falls short of rule 6. So do two batches with only a lone
+  CR between them. The sure way is to refuse every cell with an LF or a CR, real notes included.
+- Should a setting that's steady at 0 be shielded from a fluke too? 0.5% of its mean is next to
+  nothing. With 59 batches at 0, of which 40 passed, and one at 0.1 that failed, a plan of 1 gets
+  under 0.1%. A record would have to declare the least change that matters, or it could be logged
+  on a scale whose 0 is far away.
+- Should a header that has swallowed a batch fail the whole log? It's refused as any joined row is,
+  and the rest of the log can still be read. The refusal's column is then the whole joined name.
 
 ## What must always hold
 1. Every scaled number lies between 0 and 1.

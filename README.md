@@ -86,7 +86,7 @@ fields, such as `crack <= drop`. They're enforced, but don't change the scaling.
 bound inside a function that's given several fields, where the package can't see it.
 
 A number that varies by less than 0.5% of its size, such as a year, is played down. That keeps a
-fluke in the last digit of a steady setting from deciding a plan.
+fluke in the last digit of a steady setting from deciding a plan, unless the setting is near 0.
 
 The model is linear, so to it more of a setting is always better or always worse. It can't see a
 sweet spot, with failures on both sides. Trust it most near the settings that you've logged.
@@ -102,7 +102,8 @@ header's names. The refusal names the column of the first cell that runs over a 
 line 4: note: runs over lines 4 to 5, which a quote mark may have joined
 ```
 `read_log` fails with it. `read_log_skipping` reports it once, learns from none of those lines, and
-goes on. If it's a real note, put it on one line or take out some commas.
+goes on. If it's a real note, put it on one line or take out some commas. Joined lines can still
+pass for a note if one of them also lacks a cell.
 
 ## What's proved
 
@@ -156,3 +157,4 @@ accepted exactly when both are given once and are within their declared bounds.
 - The logistic curve, which turns log odds into a chance, is tested. A chance can't be 0 or 1
   because it's held 2^-53 away from both.
 - A script reads and learns from logs of a million batches, which takes a few seconds for each.
+  It also learns from five million batches under absurdly wide bounds.
