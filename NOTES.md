@@ -1,16 +1,7 @@
 # Notes
 
 ## Open questions
-- Should joined lines be caught even if one of them also lacks a cell? Under a header of four names,
-  `72s,216,"` and then `104s,207,",yes` hold only 2 commas, like a real note. So they're read as one
-  batch that passed, with no report, which falls short of rule 6. So do two batches with only a lone
-  CR between them. The sure way is to refuse every cell with an LF or a CR, real notes included.
-- Should a setting that's steady at 0 be shielded from a fluke too? 0.5% of its mean is next to
-  nothing. With 59 batches at 0, of which 40 passed, and one at 0.1 that failed, a plan of 1 gets
-  under 0.1%. A record would have to declare the least change that matters, or it could be logged
-  on a scale whose 0 is far away.
-- Should a header that has swallowed a batch fail the whole log? It's refused as any joined row is,
-  and the rest of the log can still be read. The refusal's column is then the whole joined name.
+None.
 
 ## What must always hold
 1. Every scaled number lies between 0 and 1.
@@ -20,9 +11,15 @@
    steps, no condition or part of one that bounds a single field is passed over in silence.
 4. Every predicted chance is strictly between 0 and 1.
 5. The pushes explain the whole prediction: with the baseline, they add up to it.
-6. No logged batch is left out of training, or given another's verdict, without my being told.
+6. No logged batch is left out of training, or given another's verdict, without my being told. The
+   exception is joined lines that pass for a note, as below.
 7. Declaring wider bounds for the same logs changes no chance and no push, apart from rounding,
    until a billionth of the range is the greatest of the three measures below.
+8. A tip is always a roast that my record accepts. It differs from my plan only in the named field,
+   by taking a value that I've logged, and its prediction is just what I'd get by asking for it.
+9. Apart from rounding, no value of a number gets a lower push than both a smaller and a larger one.
+
+All of these hold with either training.
 
 ## Other rules
 - The package has no bounds or options of its own. Each program declares its record.
@@ -34,6 +31,23 @@
   extreme answer. For that, a number is measured by the greatest of these, in its own units: its
   standard deviation in the logs, 0.5% of its mean there without the sign, and a billionth of its
   range.
+- A setting that's steady at 0 has no shield from a fluke, since 0.5% of its mean is next to nothing.
+  There's only the warning that a plan is outside the logs.
+- With curves, a number's push is a·z + b·z², where z is its distance from its logged mean, divided
+  by that measure. The bend, b, is penalized like any other weight. It's never above 0, and is 0 for
+  a number with fewer than three different values in the logs. Training finds the best fit that
+  keeps both limits.
+- A field is outside the logs if it's a number below the lowest or above the highest that was learned
+  from, or an option that never occurred. The chance is still given.
+- A plan gets at most one tip for each number, and none for a choice. A twentieth of that number's
+  sorted values, rounded down, is dropped from each end. Of the rest, the tip is the one with the
+  highest push that the record accepts beside the plan's other settings, and the lowest of any that
+  tie. It's only given if it raises the push by at least 0.5. Tips come in order of that gain,
+  largest first, and in the record's order on a tie.
+- Pushes or gains that are within a billionth of the highest tie with it, so that rounding doesn't
+  choose a tip or its place.
+- Logged numbers are compared as floats, which is how they're learned from. So two that differ only
+  beyond a float's 15 to 17 digits count as one value. A tip still takes a logged value exactly.
 - A field that never varied in the logs has no push, even if it was always 0. An option that never
   occurred counts as the plain average of those that did.
 - A chance stays at least 2^-53 from 0 and from 1. Beyond 0.1% and 99.9%, it's shown as "under 0.1%"
@@ -58,7 +72,10 @@
   CR LF, so a lone CR in a quoted cell doesn't make it run over a line.
 - A row is checked for joined lines after its cells are counted, and before any of its values. So is
   the header, once its columns are found. If it's refused, `read_log_skipping` reports it and goes
-  on with those columns.
+  on with those columns. The refusal's column is then the whole joined name.
+- Joined lines pass for a note, and are read as one batch with no report, if one of them also lacks
+  a cell, as `72s,216,"` and then `104s,207,",yes` do under a header of four names. So do two batches
+  with only a lone CR between them.
 - A record doesn't build if it has a field called `passed`, or a number whose bounds are equal.
 - Nor does it build if a condition, or a part of one, is about just one number and isn't a plain
   range, since that may be a bound. That includes `fan is 1..=5` and `is_even(fan)`. A gap
