@@ -3,6 +3,8 @@
 // It minimizes the log loss plus half the sum of the squared weights. That penalty gives the
 // problem exactly one answer, even if the columns are redundant, as one-hot ones are, or tell
 // the outcomes apart perfectly. The intercept isn't penalized, so both outcomes have to occur.
+//
+// Some weights may be capped, so that they're never above 0. There's still exactly one answer.
 
 pub data Example { columns: List<F64>, passed: Bool }
 pub data Fit { intercept: F64, weights: List<F64> }
@@ -25,16 +27,18 @@ pub fn chance_of(log_odds: F64) -> F64 {
 
 fn logistic(log_odds: F64) -> F64 { 1.0 / (1.0 + (-log_odds).exp()) }
 
-pub fn fit(examples: [Example]) -> Fit {
+// The weights of the last `capped` columns are kept at or below 0.
+pub fn fit(examples: [Example], capped: Size = 0) -> Fit {
   require examples.any(example => example.passed), examples.any(example => not example.passed)
   require examples.all(example => example.columns.size == examples[0].columns.size)
+  require capped <= examples[0].columns.size
 
   // The loss is a sum over the examples, so its rounding error grows with their number.
   tolerance = 1e-12 * F64(examples.size)
 
   var current = Fit { intercept: 0.0, weights: List.filled(examples[0].columns.size, 0.0) }
   for _ in 0..max_steps {
-    (step, gain) = newton_step(examples, current)
+    (step, gain) = newton_step(examples, current, capped)
     current = current.moved(step, step_length(examples, current, step, gain))
     if gain <= tolerance { return current }
   }
@@ -64,8 +68,9 @@ fn Fit.loss(self, examples: [Example]) -> F64 {
   total
 }
 
-// Returns Newton's step, and how fast the loss falls at the start of it.
-fn newton_step(examples: [Example], current: Fit) -> (Fit, F64) {
+// Returns Newton's step, and how fast the loss falls at the start of it. No part of the step takes
+// a capped weight above 0.
+fn newton_step(examples: [Example], current: Fit, capped: Size = 0) -> (Fit, F64) {
   // The intercept comes last, as the weight of a column that's always 1. The Hessian is symmetric,
   // so only its lower triangle is kept.
   width = current.weights.size
@@ -87,7 +92,11 @@ fn newton_step(examples: [Example], current: Fit) -> (Fit, F64) {
     hessian[width][width] += curvature
   }
 
-  step = solve(hessian, downhill)
+  room = List.filled_by(width + 1, at => {
+    if width - capped <= at < width { -current.weights[at] } else { F64.infinity() }
+  })
+
+  step = best_step_within(room, hessian, downhill)
   (Fit { intercept: step[width], weights: step[..width] }, dot(downhill, step))
 }
 
@@ -107,6 +116,73 @@ fn step_length(examples: [Example], current: Fit, step: Fit, gain: F64) -> F64 {
   }
 
   length
+}
+
+// Finds the best step that raises no weight by more than its `room`, by the active set method. It
+// holds a weight at its cap when it gets there, and lets one go if the loss would pull it back
+// down. Cutting an uncapped step short wouldn't do, since the other weights have to make up for it.
+fn best_step_within(room: [F64], hessian: [List<F64>], downhill: [F64]) -> List<F64> {
+  var step = List.filled(room.size, 0.0), is_held = room.map(left => left == 0.0)
+  var tried = Set<List<Bool>>()
+  loop {
+    // These say how far each weight can go toward the target, as a share of the way.
+    target = solve_holding(is_held, room, hessian, downhill)
+    shares = List.filled_by(room.size, at => {
+      if target[at] > room[at] {
+        (room[at] - step[at]) / (target[at] - step[at])
+      } else {
+        F64.infinity()
+      }
+    })
+
+    if shares.find_min_by(share => share) is some(first) and shares[first].is_finite() {
+      // Rounding mustn't carry a weight past its cap.
+      for at, edit part in step {
+        part = min(part + shares[first] * (target[at] - part), room[at])
+      }
+
+      is_held[first] = true
+      continue
+    }
+
+    // Each round lowers the loss, so only rounding can bring back the same held weights.
+    step = target
+    if not tried.add(is_held) { return step }
+
+    pulls = List.filled_by(room.size, at => {
+      if is_held[at] { downhill[at] - dot(whole_row(hessian, at), step) } else { 0.0 }
+    })
+
+    if pulls.find_min_by(pull => pull) is some(hardest) and pulls[hardest] < 0.0 {
+      is_held[hardest] = false
+    } else {
+      return step
+    }
+  }
+}
+
+// Returns the best step in which each held weight rises by exactly its `room`.
+fn solve_holding(is_held: [Bool], room: [F64], hessian: [List<F64>], downhill: [F64]) -> List<F64> {
+  known = List.filled_by(room.size, at => if is_held[at] { room[at] } else { 0.0 })
+  right_side = List.filled_by(room.size, at => {
+    if is_held[at] { known[at] } else { downhill[at] - dot(whole_row(hessian, at), known) }
+  })
+
+  var triangle = copy hessian
+  for row in 0..room.size {
+    for column in 0..=row {
+      if is_held[row] or is_held[column] {
+        triangle[row][column] = if row == column { 1.0 } else { 0.0 }
+      }
+    }
+  }
+
+  solve(triangle, right_side)
+}
+
+// Returns a row of a symmetric matrix, given its lower triangle.
+fn whole_row(triangle: [List<F64>], row: Size) -> List<F64> {
+  List.filled_by(triangle.size, column => triangle[max(row, column)][min(row, column)])
 }
 
 // Solves a positive definite system by Cholesky's method, given the matrix's lower triangle.

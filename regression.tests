@@ -1,3 +1,5 @@
+import random
+
 test "a chance follows the logistic curve" {
   expect chance_of(0.0) == 0.5
   expect chance_of(F64(3.0).ln()).is_near(0.75, 1e-15)
@@ -20,9 +22,10 @@ test "with no columns, the intercept gives the share that passed" {
   expect found.intercept.is_near(F64(3.0).ln(), 1e-9)
 }
 
-// The loss is convex, so a fit is the best one exactly if every slope is 0 there.
-fn expect_best_fit(examples: [Example]) {
-  found = fit(examples)
+// The loss is convex, so a fit is the best one exactly if every slope is 0 there. A capped
+// weight that's at 0 may also have a slope that only a higher weight could go down.
+fn expect_best_fit(examples: [Example], capped: Size = 0) {
+  found = fit(examples, capped)
   var intercept_slope = 0.0, slopes = copy found.weights
   for example in examples {
     var log_odds = found.intercept
@@ -32,22 +35,26 @@ fn expect_best_fit(examples: [Example]) {
     for at, column in example.columns { slopes[at] += excess * column }
   }
 
+  for at in slopes.size - capped..slopes.size {
+    expect found.weights[at] <= 0.0
+    if found.weights[at] == 0.0 and slopes[at] < 0.0 { slopes[at] = 0.0 }
+  }
+
   for slope in slopes + [intercept_slope] { expect slope.abs() <= 1e-7 }
 }
 
 type Column = F64 where -100.0 <= it <= 100.0
 data Drawn { columns: [Column; 3], passed: Bool }
 
-test "any examples get their best fit" (
+test "any examples get their best fit, however many weights are capped" (
   passing: [Column; 3],
   failing: [Column; 3],
   more: List<Drawn>,
 ) {
   all = more + [Drawn { columns: passing, passed: true }, Drawn { columns: failing, passed: false }]
-  expect_best_fit(all.map(drawn => Example {
-    columns: drawn.columns.map(x => F64(x)),
-    passed: drawn.passed,
-  }))
+  examples =
+    all.map(drawn => Example { columns: drawn.columns.map(x => F64(x)), passed: drawn.passed })
+  for capped in 0..=3 { expect_best_fit(examples, capped) }
 }
 
 test "outcomes that redundant columns tell apart perfectly still have a best fit" {
@@ -65,4 +72,36 @@ test "a step that would overshoot is shortened" {
   (step, gain) = newton_step(examples, far)
   expect far.moved(step, 1.0).loss(examples) > far.loss(examples)
   expect far.moved(step, step_length(examples, far, step, gain)).loss(examples) < far.loss(examples)
+}
+
+test "a weight is let go from its cap, and another is held at its own on the way" {
+  // Uncapped, the step would be [2, -3]. With the first held at 0, the second needn't go as far.
+  expect best_step_within([0.0, 0.0], [[4.0], [2.0, 4.0]], [2.0, -8.0]) == [0.0, -2.0]
+  expect best_step_within([1.0, 0.0], [[4.0], [2.0, 4.0]], [2.0, -8.0]) == [1.0, -2.5]
+}
+
+test "many capped columns that nearly repeat each other get their best fit" {
+  var rng = random.new(each(1..=100))
+  noise = each(0.0, 1e-9, 0.1, 3.0)
+  examples = List.filled_by(30, at => {
+    common = rng.float() - 0.5
+    Example {
+      columns: List.filled_by(12, column => F64(column % 3 - 1) * common + noise * rng.float()),
+      passed: at == 0 or (at > 1 and rng.float() < 0.5 + common),
+    }
+  })
+
+  expect_best_fit(examples, capped: 10)
+}
+
+test "so do capped columns whose best weights are 0, where only rounding pulls on them" {
+  var rng = random.new(each(1..=50)), examples = List<Example>()
+  for _ in 0..10 {
+    columns = List.filled_by(12, _ => 4.0 * rng.float() - 2.0)
+    squares = columns.map(column => column * column)
+    examples.push(Example { columns: columns + squares, passed: true })
+    examples.push(Example { columns: columns.map(column => -column) + squares, passed: false })
+  }
+
+  expect_best_fit(examples, capped: 12)
 }

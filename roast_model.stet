@@ -45,7 +45,7 @@ pub fn train<R: record of Setting>(batches: [Batch<R>]) -> Model<R> fails Cannot
     }
   }
 
-  claim before regression.fit(examples) {
+  claim before regression.fit(examples, _) {
     examples.size == batches.size
       and every at, batch in batches { examples[at].passed == batch.passed }
   }
