@@ -59,7 +59,7 @@ all six of a roastery's fields and a made-up log. Run it with `stet run demo/mai
 | `read_log<R>(csv)` | Reads a `Batch { roast, passed }` from each line. It fails at the first `RefusedLine { line, refusal }`. |
 | `read_log_skipping<R>(csv, report)` | Reports each refused line, and goes on without it. |
 | `train(batches)` | Returns a `Model<R>`. It fails unless some batches passed and some failed. |
-| `model.predict(plan)` | Returns a `Prediction { chance, baseline, pushes }`, with a `Push { field, log_odds }` for each field. |
+| `model.predict(plan)` | Returns a `Prediction { chance, baseline, pushes }`, with a `Push { field, log_odds, outside }` for each field. |
 | `encode(roast)`, `column_names<R>()` | Return a roast's columns, and their names. |
 
 Put values from a sensor or a form through `read_roast`, as the example does. A `Roast` can't hold
@@ -90,6 +90,21 @@ fluke in the last digit of a steady setting from deciding a plan, unless the set
 
 The model is linear, so to it more of a setting is always better or always worse. It can't see a
 sweet spot, with failures on both sides. Trust it most near the settings that you've logged.
+
+## Outside the logs
+
+A field is outside the logs if it's a number below the lowest or above the highest that the model
+learned from, or an option that never occurred. The chance is still given, but that field's push is
+a guess. Its `outside` is then `:logged_only(low, high, unit)` or `:never_logged`, and is otherwise
+none. It's shown at the end of the field's line:
+
+```
+    0.00  end (logged only at 208)
+    0.00  process (never logged)
+   +0.34  development (logged only from 70s to 150s)
+```
+Each field is judged alone, by its two ends. So there's no warning for a gap between logged values,
+or for a mix of settings that you've never tried together.
 
 ## Notes and ditto marks
 

@@ -21,6 +21,11 @@ pub fn Limit.leaves_out<T: Ordered>(self, value: T, end: T) -> Bool {
 // An option is given by its position among its field's options.
 pub type Value = number(F64) | option(Int)
 
+pub fn Value.as_number(self) -> F64 {
+  :number(number) = self else panic("only a numeric field's value is taken for a number")
+  number
+}
+
 // Why a roast was refused. If it broke a rule about several fields, such as one that compares two,
 // `field` is the record's name. For a log's joined lines, it may be any column's.
 pub data Refusal { field: Text, reason: Reason }

@@ -4,6 +4,7 @@ pub module
 
 part records, cells, logs
 
+import ./coverage { Coverage, coverage_of }
 import ./encoding
 import ./regression { Example }
 import ./scoring { Scorer }
@@ -13,12 +14,13 @@ pub type Reason = encoding.Reason
 pub type Bounds = encoding.Bounds
 pub type Prediction = scoring.Prediction
 pub type Push = scoring.Push
+pub type Outside = coverage.Outside
 
 // A logged batch: how it was roasted, and whether the cupping panel passed it.
 pub data Batch<R> { roast: R, passed: Bool }
 
 // What was learned from batches of R.
-pub type Model<R> { scorer: Scorer }
+pub type Model<R> { scorer: Scorer, coverages: List<Coverage> }
 
 // Logs can only show what makes a roast fail if they have both outcomes.
 pub type CannotTrain = no_batches | none_passed | none_failed
@@ -54,11 +56,18 @@ pub fn train<R: record of Setting>(batches: [Batch<R>]) -> Model<R> fails Cannot
   if not batches.any(batch => batch.passed) { fail :none_passed }
   if batches.all(batch => batch.passed) { fail :none_failed }
 
+  var coverages = List<Coverage>()
+  for part<F> in R {
+    values = batches.map(batch => batch.roast[part].value())
+    coverages.push(coverage_of(fields_of<R>[part.index], values))
+  }
+
   examples = batches.map(batch => Example { columns: encode(batch.roast), passed: batch.passed })
-  Model { scorer: Scorer.learn(fields_of<R>, examples) }
+  Model { scorer: Scorer.learn(fields_of<R>, examples), coverages }
 }
 
-// Returns the chance that a planned roast passes, and how far each field pushed it.
+// Returns the chance that a planned roast passes, how far each field pushed it, and which fields
+// are outside the logs.
 pub fn Model.predict<R: record of Setting>(self, plan: R) -> Prediction {
   claim 0.0 < result.chance < 1.0
   claim result.adds_up()
@@ -72,7 +81,9 @@ pub fn Model.predict<R: record of Setting>(self, plan: R) -> Prediction {
   claim result.baseline == @scorer.baseline
   claim every at, push in result.pushes { push.log_odds == @scorer.push_for(at, columns[at]) }
 
-  @scorer.predict(fields_of<R>, encoding.encode(fields_of<R>, values_of(plan)))
+  values = values_of(plan)
+  outside = List.filled_by(values.size, at => @coverages[at].outside(values[at]))
+  @scorer.predict(fields_of<R>, encoding.encode(fields_of<R>, values), outside)
 }
 
 // Makes a roast from pairs of a field's name and its value as text, such as a form or a sensor

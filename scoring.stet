@@ -1,5 +1,6 @@
 // Learns what each encoded column does to the odds of a pass, and scores a planned roast by that.
 
+import ./coverage { Outside }
 import ./encoding { Bounds, Field }
 import ./regression { Example, chance_of }
 
@@ -14,8 +15,9 @@ type Term { weight: Weight, average: F64 } where 0.0 <= average <= 1.0
 pub type Scorer { pub readonly baseline: Weight, terms: List<List<Term>> }
 
 // `log_odds` is what a field added to the log odds of a pass, compared with the average logged
-// batch. So a push of -0.7 about halves the odds, and one of 0.7 about doubles them.
-pub data Push { field: Text, log_odds: F64 }
+// batch. So a push of -0.7 about halves the odds, and one of 0.7 about doubles them. `outside` is
+// none unless the field's value is outside the logs, which makes its push a guess.
+pub data Push { field: Text, log_odds: F64, outside: Outside? = none }
 
 // The pushes are in the order of the record's fields. With `baseline`, the log odds of the average
 // logged batch, they add up to the log odds of `chance`.
@@ -28,6 +30,7 @@ Prediction is Shown {
       "chance of a pass: {percent(@chance)} (the average batch: {percent(chance_of(@baseline))})"
     for push in @pushes.sorted_by(push => push.log_odds) {
       out.add("\n  {signed(push.log_odds).pad_start(6)}  {push.field}")
+      if push.outside is some(outside) { out.add(" ({outside})") }
     }
 
     out
@@ -100,9 +103,15 @@ pub fn Scorer.learn(fields: [Field], take examples: List<Example>) -> Scorer {
   Scorer { baseline: fit.intercept, terms }
 }
 
-// `columns` has a list for each field, as `encoding.encode` returns them.
-pub fn Scorer.predict(self, fields: [Field], columns: [List<F64>]) -> Prediction {
-  require fields.size == @terms.size, columns.size == @terms.size
+// `columns` has a list for each field, as `encoding.encode` returns them. `outside` has each
+// field's warning, which is only passed on.
+pub fn Scorer.predict(
+  self,
+  fields: [Field],
+  columns: [List<F64>],
+  outside: [Outside?],
+) -> Prediction {
+  require fields.size == @terms.size, columns.size == @terms.size, outside.size == @terms.size
   require every own in columns {
     every column in own { 0.0 <= column <= 1.0 }
   }
@@ -124,7 +133,7 @@ pub fn Scorer.predict(self, fields: [Field], columns: [List<F64>]) -> Prediction
     invariant identical(total, pushes.sum(push => push.log_odds))
 
     push = push_of(@terms[at], columns[at])
-    pushes.push(Push { field: field.name, log_odds: push })
+    pushes.push(Push { field: field.name, log_odds: push, outside: outside[at] })
     total += push
   }
 

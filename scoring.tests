@@ -27,7 +27,7 @@ fn predict_within(low: F64, high: F64, logged: [(F64, Bool)], plan: F64) -> Pred
     passed,
   })
 
-  Scorer.learn(fields, examples).predict(fields, encoding.encode(fields, [:number(plan)]))
+  Scorer.learn(fields, examples).predict(fields, encoding.encode(fields, [:number(plan)]), [none])
 }
 
 type Offset = Int where -9 <= it <= 9

@@ -1,0 +1,54 @@
+// Keeps what the logs covered of each field, to warn of a plan that goes beyond it.
+
+import ./encoding { Field, Value }
+
+// A number's lowest and highest logged values, or whether each option occurred.
+pub type Coverage = numbers(low: F64, high: F64, unit: Text) | options(occurred: List<Bool>)
+
+// Why the logs can't vouch for a field's value. The unit is "s" for a duration.
+pub type Outside = logged_only(low: F64, high: F64, unit: Text) | never_logged
+
+Outside is Shown {
+  fn text(self) -> Text {
+    match self {
+      :logged_only(low, high, unit) if low == high => "logged only at {low}{unit}"
+      :logged_only(low, high, unit) => "logged only from {low}{unit} to {high}{unit}"
+      :never_logged => "never logged"
+    }
+  }
+}
+
+// `logged` has the field's value in each batch.
+pub fn coverage_of(field: Field, logged: [Value]) -> Coverage {
+  require not logged.is_empty()
+
+  match field.kind {
+    :number(bounds) => {
+      var low = logged[0].as_number(), high = low
+      for value in logged {
+        number = value.as_number()
+        if number < low { low = number }
+        if number > high { high = number }
+      }
+
+      :numbers(low, high, bounds.unit)
+    }
+    :choice(options) => :options(List.filled_by(options.size, at => logged.has(:option(at))))
+  }
+}
+
+// Returns none if the value is within the logs.
+pub fn Coverage.outside(self, value: Value) -> Outside? {
+  match self {
+    :numbers(low, high, unit) => if low <= value.as_number() <= high {
+      none
+    } else {
+      :logged_only(low, high, unit)
+    }
+    :options(occurred) => if value is :option(chosen) and occurred[chosen] {
+      none
+    } else {
+      :never_logged
+    }
+  }
+}
