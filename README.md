@@ -58,7 +58,8 @@ all six of a roastery's fields and a made-up log. Run it with `stet run demo/mai
 | `read_roast<R>(cells)` | Makes a roast from names and texts, or fails with a `Refusal { field, reason }`. |
 | `read_log<R>(csv)` | Reads a `Batch { roast, passed }` from each line. It fails at the first `RefusedLine { line, refusal }`. |
 | `read_log_skipping<R>(csv, report)` | Reports each refused line, and goes on without it. |
-| `train(batches)` | Returns a `Model<R>`. It fails unless some batches passed and some failed. |
+| `train(batches, :curved)` | Returns a `Model<R>` with curves. It fails unless some batches passed and some failed. |
+| `train(batches)` | Does the same with straight lines. |
 | `model.predict(plan)` | Returns a `Prediction { chance, baseline, pushes }`, with a `Push { field, log_odds, outside }` for each field. |
 | `encode(roast)`, `column_names<R>()` | Return a roast's columns, and their names. |
 
@@ -88,8 +89,16 @@ bound inside a function that's given several fields, where the package can't see
 A number that varies by less than 0.5% of its size, such as a year, is played down. That keeps a
 fluke in the last digit of a steady setting from deciding a plan, unless the setting is near 0.
 
-The model is linear, so to it more of a setting is always better or always worse. It can't see a
-sweet spot, with failures on both sides. Trust it most near the settings that you've logged.
+## Curves
+
+**Train with curves.** To a straight model, more of a setting is always better or always worse, so
+it can't see a sweet spot, with failures on both sides. With curves, a number's push is a·z + b·z²,
+where z is how far it is from its logged mean. The bend, b, is never above 0, so both extremes never
+beat the middle. It's 0 if the logs have fewer than three different values of that number.
+
+- A curve is symmetric. If a little too short ruins a roast, and a little too long hardly matters,
+  the model puts the sweet spot too far toward the gentle side.
+- Fields don't interact. The best development is the same for every origin and every charge.
 
 ## Outside the logs
 

@@ -37,6 +37,12 @@ pub fn coverage_of(field: Field, logged: [Value]) -> Coverage {
   }
 }
 
+// Whether a number has at least three different values, which it takes to show a curve.
+pub fn Coverage.has_middle(self, logged: [Value]) -> Bool {
+  :numbers(low, high, _) = self else return false
+  logged.any(value => low < value.as_number() < high)
+}
+
 // Returns none if the value is within the logs.
 pub fn Coverage.outside(self, value: Value) -> Outside? {
   match self {

@@ -19,6 +19,10 @@ pub type Outside = coverage.Outside
 // A logged batch: how it was roasted, and whether the cupping panel passed it.
 pub data Batch<R> { roast: R, passed: Bool }
 
+// To a straight model, more of a number is always better or always worse. A curved one can also
+// find a sweet spot, with failures on both sides.
+pub type Shape = straight | curved
+
 // What was learned from batches of R.
 pub type Model<R> { scorer: Scorer, coverages: List<Coverage> }
 
@@ -36,12 +40,13 @@ CannotTrain is Shown {
 }
 
 // Fits a logistic regression to the batches. The same batches always give the same model.
-pub fn train<R: record of Setting>(batches: [Batch<R>]) -> Model<R> fails CannotTrain {
+pub fn train<R: record of Setting>(batches: [Batch<R>], shape: Shape = :straight) -> Model<R>
+    fails CannotTrain {
   claim succeeds == (batches.any(batch => batch.passed) and batches.any(batch => not batch.passed))
 
   // Every batch is encoded, and reaches the fit with its own outcome.
   claim if succeeds { regression.fit.calls.size == 1 }
-  claim before Scorer.learn(_, examples) {
+  claim before Scorer.learn(_, examples, _) {
     examples.size == batches.size and every at, batch in batches {
       encoding.encodes_row(examples[at].columns, fields_of<R>, values_of(batch.roast))
     }
@@ -56,14 +61,16 @@ pub fn train<R: record of Setting>(batches: [Batch<R>]) -> Model<R> fails Cannot
   if not batches.any(batch => batch.passed) { fail :none_passed }
   if batches.all(batch => batch.passed) { fail :none_failed }
 
-  var coverages = List<Coverage>()
+  var coverages = List<Coverage>(), curved = List<Size>()
   for part<F> in R {
     values = batches.map(batch => batch.roast[part].value())
-    coverages.push(coverage_of(fields_of<R>[part.index], values))
+    covered = coverage_of(fields_of<R>[part.index], values)
+    if shape == :curved and covered.has_middle(values) { curved.push(part.index) }
+    coverages.push(covered)
   }
 
   examples = batches.map(batch => Example { columns: encode(batch.roast), passed: batch.passed })
-  Model { scorer: Scorer.learn(fields_of<R>, examples), coverages }
+  Model { scorer: Scorer.learn(fields_of<R>, examples, curved), coverages }
 }
 
 // Returns the chance that a planned roast passes, how far each field pushed it, and which fields

@@ -8,8 +8,12 @@ import ./regression { Example, chance_of }
 // here to show that no score can be NaN.
 type Weight = F64 where -1e19 <= it <= 1e19
 
-// A column adds `weight * (its value - average)` to the log odds of a pass.
-type Term { weight: Weight, average: F64 } where 0.0 <= average <= 1.0
+// A bend is never above 0, or both extremes would beat the middle. It's divided by the least spread
+// twice, so its range is that much wider than a weight's.
+type Bend = F64 where -1e28 <= it <= 0.0
+
+// A column that's d above its average adds `weight * d + bend * d * d` to the log odds of a pass.
+type Term { weight: Weight, bend: Bend, average: F64 } where 0.0 <= average <= 1.0
 
 // There's a list of terms for each field. The baseline is the log odds of the average batch.
 pub type Scorer { pub readonly baseline: Weight, terms: List<List<Term>> }
@@ -71,8 +75,9 @@ fn average_of(examples: [Example], at: Size) -> F64 {
   rough + examples.sum(each => each.columns[at] - rough) / count
 }
 
-// Each example has the columns of all the fields, end to end.
-pub fn Scorer.learn(fields: [Field], take examples: List<Example>) -> Scorer {
+// Each example has the columns of all the fields, end to end. `curved` has the positions of the
+// numbers that may bend, among the fields.
+pub fn Scorer.learn(fields: [Field], take examples: List<Example>, curved: [Size] = []) -> Scorer {
   count = F64(examples.size)
   kinds = fields.flat_map(field => List.filled(field.width(), field.kind))
   averages = List.filled_by(kinds.size, at => average_of(examples, at))
@@ -85,16 +90,24 @@ pub fn Scorer.learn(fields: [Field], take examples: List<Example>) -> Scorer {
     max(variance.sqrt(), least_spread(bounds, averages[at]))
   })
 
+  // A bend is the weight of a column's square. The squares go last, where the fit can cap them.
+  squared = curved.map(at => fields[..at].sum(field => field.width()))
   for edit example in examples {
     for at, edit column in example.columns { column = (column - averages[at]) / spreads[at] }
+    for at in squared { example.columns.push(example.columns[at].powi(2)) }
   }
 
-  fit = regression.fit(examples)
+  fit = regression.fit(examples, capped: squared.size)
+  var bends = List.filled(kinds.size, 0.0)
+  for nth, at in squared {
+    bends[at] = fit.weights[kinds.size + nth] / spreads[at].powi(2)
+  }
+
   var terms = List<List<Term>>(), first = 0
   for field in fields {
     terms.push(List.filled_by(field.width(), offset => {
       at = first + offset
-      Term { weight: fit.weights[at] / spreads[at], average: averages[at] }
+      Term { weight: fit.weights[at] / spreads[at], bend: bends[at], average: averages[at] }
     }))
 
     first += field.width()
@@ -149,21 +162,25 @@ pub spec fn Prediction.adds_up(self) -> Bool {
 pub spec fn Scorer.push_for(self, at: Int, columns: [F64]) -> F64? {
   terms = try @terms.get(at)
   if terms.size != columns.size { return none }
-  range_list(0, terms.size).sum(i => terms[i].weight * (columns[i] - terms[i].average))
+  range_list(0, terms.size).sum(i => terms[i].adds(columns[i]))
+}
+
+spec fn Term.adds(self, column: F64) -> F64 {
+  (@weight + @bend * (column - @average)) * (column - @average)
 }
 
 fn push_of(terms: [Term], columns: [F64]) -> F64 {
   require columns.size == terms.size, every column in columns { 0.0 <= column <= 1.0 }
 
   claim result.is_finite()
-  claim result
-    == range_list(0, terms.size).sum(i => terms[i].weight * (columns[i] - terms[i].average))
+  claim result == range_list(0, terms.size).sum(i => terms[i].adds(columns[i]))
 
   var push = 0.0
   for at, term in terms {
-    invariant push.abs() <= F64(at) * 1e20
+    invariant push.abs() <= F64(at) * 1e29
 
-    push += term.weight * (columns[at] - term.average)
+    distance = columns[at] - term.average
+    push += (term.weight + term.bend * distance) * distance
   }
 
   push

@@ -20,20 +20,27 @@ test "no chance is shown as 0% or 100%" {
 }
 
 // Learns from batches of one number that has these bounds, and scores a plan.
-fn predict_within(low: F64, high: F64, logged: [(F64, Bool)], plan: F64) -> Prediction {
+fn predict_within(
+  low: F64,
+  high: F64,
+  logged: [(F64, Bool)],
+  plan: F64,
+  curved: [Size] = [],
+) -> Prediction {
   fields = [Field { name: "end", kind: :number(Bounds { low, high }) }]
   examples = logged.map(((number, passed)) => Example {
     columns: encoding.encode_row(fields, [:number(number)]),
     passed,
   })
 
-  Scorer.learn(fields, examples).predict(fields, encoding.encode(fields, [:number(plan)]), [none])
+  Scorer.learn(fields, examples, curved)
+    .predict(fields, encoding.encode(fields, [:number(plan)]), [none])
 }
 
 type Offset = Int where -9 <= it <= 9
 type Share = F64 where 0.0 <= it <= 1.0
 
-test "wider bounds change no chance and no push" (
+test "wider bounds change no chance and no push, with curves or without" (
   offsets: List<(Offset, Bool)>,
   planned: Offset,
   below: Share,
@@ -44,13 +51,14 @@ test "wider bounds change no chance and no push" (
     ((offset, passed)) => (usual + step * F64(offset), passed)
   )
   (low, high, plan) = (usual - 10.0 * step, usual + 10.0 * step, usual + step * F64(planned))
-  snug = predict_within(low, high, logged, plan)
+  curved = List<Size>.filled(each(0, 1), 0)
+  snug = predict_within(low, high, logged, plan, curved)
 
   // The widest of these brings a billionth of the range close to the greater of the other measures.
   mean = logged.sum(batch => batch.0) / F64(logged.size)
   deviation = (logged.sum(batch => (batch.0 - mean).powi(2)) / F64(logged.size)).sqrt()
   room = max(deviation, mean.abs() / 200.0) * each(1e2, 1e5, 4.9e8)
-  wide = predict_within(low - below * room, high + above * room, logged, plan)
+  wide = predict_within(low - below * room, high + above * room, logged, plan, curved)
 
   push = snug.pushes[0].log_odds
   expect (wide.chance - snug.chance).abs() < 1e-6

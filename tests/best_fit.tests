@@ -1,8 +1,9 @@
 // Checks a trained model against NOTES.md's rules, from the raw batches and with none of the
 // package's arithmetic. At the best fit, and only there, the model's errors add up to 0, and each
-// weight is the sum of those errors times its column.
+// weight is the sum of those errors times its column. So is each bend, with the column's square,
+// unless that sum is above 0, when the bend is 0.
 
-import roast_model { Batch, train }
+import roast_model { Batch, Shape, train }
 import ./sample { Charge, Development, Origin }
 
 data Roast { charge: Charge, origin: Origin, development: Development }
@@ -12,7 +13,7 @@ fn one_if(is_so: Bool) -> F64 {
 }
 
 // What one column adds to a plan's log odds. A number has a range, and an option doesn't.
-fn plain_push(logged: [F64], errors: [F64], planned: F64, range: F64?) -> F64 {
+fn plain_push(logged: [F64], errors: [F64], planned: F64, range: F64?, shape: Shape) -> F64 {
   count = F64(logged.size)
   mean = logged.sum() / count
   deviation = (logged.sum(value => (value - mean) * (value - mean)) / count).sqrt()
@@ -20,23 +21,31 @@ fn plain_push(logged: [F64], errors: [F64], planned: F64, range: F64?) -> F64 {
 
   var weight = 0.0
   for at, value in logged { weight += errors[at] * (value - mean) / unit }
-  weight * (planned - mean) / unit
+
+  var bend = 0.0
+  if shape == :curved and range is not none and logged.group_by(value => value.bits()).size >= 3 {
+    for at, value in logged { bend += errors[at] * ((value - mean) / unit).powi(2) }
+  }
+
+  z = (planned - mean) / unit
+  weight * z + min(bend, 0.0) * z * z
 }
 
 fn expect_best_fit(batches: [Batch<Roast>], plan: Roast) {
-  model = train(batches)
+  shape = each(Shape.all)
+  model = train(batches, shape)
   errors = batches.map(batch => one_if(batch.passed) - model.predict(batch.roast).chance)
   expect errors.sum().abs() < 1e-8
 
   charges = batches.map(batch => F64(batch.roast.charge))
   developments = batches.map(batch => F64(batch.roast.development))
   expected = [
-    plain_push(charges, errors, plan.charge, 100.0),
+    plain_push(charges, errors, plan.charge, 100.0, shape),
     Origin.all.sum(origin => {
       chosen = batches.map(batch => one_if(batch.roast.origin == origin))
-      plain_push(chosen, errors, one_if(plan.origin == origin), none)
+      plain_push(chosen, errors, one_if(plan.origin == origin), none, shape)
     }),
-    plain_push(developments, errors, F64(plan.development), 300.0),
+    plain_push(developments, errors, F64(plan.development), 300.0, shape),
   ]
 
   for at, push in model.predict(plan).pushes { expect (push.log_odds - expected[at]).abs() < 1e-6 }
@@ -72,7 +81,7 @@ test "so do repeated batches, and a number that varied by more or less than 0.5%
 }
 
 test "a field that never varied has no push, and a new option counts as the others' average" {
-  model = train(repetitive_batches(1.0))
+  model = train(repetitive_batches(1.0), each(Shape.all))
   pushes = Origin.all.map(origin => {
     model.predict(Roast { charge: 200.0, origin, development: 320 }).pushes
       .map(push => push.log_odds)

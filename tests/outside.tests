@@ -1,9 +1,9 @@
-import roast_model { Batch, Outside, read_log_skipping, train }
+import roast_model { Batch, Outside, Shape, read_log_skipping, train }
 import ./sample
 import ./tasting { Roast, log_of }
 
 fn warnings(batches: [Batch<Roast>], plan: Roast) -> List<Outside?> {
-  train(batches).predict(plan).pushes.map(push => push.outside)
+  train(batches, each(Shape.all)).predict(plan).pushes.map(push => push.outside)
 }
 
 test "a plan is within the logs at their ends, and between logged values" {

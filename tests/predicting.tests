@@ -1,5 +1,5 @@
 import random
-import roast_model { Batch, CannotTrain, train }
+import roast_model { Batch, CannotTrain, Shape, train }
 import ./sample { Origin, Roast }
 
 fn logistic(log_odds: F64) -> F64 { (1.0 + (log_odds / 2.0).tanh()) / 2.0 }
@@ -29,7 +29,7 @@ fn simulated_batches(count: Size) -> List<Batch<Roast>> {
 }
 
 test "the model finds the chances that made its logs" {
-  model = train(simulated_batches(10_000))
+  model = train(simulated_batches(10_000), each(Shape.all))
   for charge in [175.0, 200.0, 225.0] {
     for origin in Origin.all {
       plan = Roast { charge, origin }
@@ -54,22 +54,23 @@ test "whatever the logs, the pushes add up to a chance between 0 and 1" (
   batches: List<Batch<Roast>>,
   plan: Roast,
 ) {
+  shape = each(Shape.all)
   if batches.count(batch => batch.passed) is 0 or batches.all(batch => batch.passed) {
-    expect train(batches) fails _
+    expect train(batches, shape) fails _
     return
   }
 
-  model = train(batches)
+  model = train(batches, shape)
   prediction = model.predict(plan)
   log_odds = prediction.baseline + prediction.pushes.sum(push => push.log_odds)
   expect 0.0 < prediction.chance < 1.0 and (prediction.chance - logistic(log_odds)).abs() < 1e-12
 
   // Over its own logs, a model expects as many passes as there were, and no field pushes on
-  // average.
+  // average, unless it's curved.
   predictions = batches.map(batch => model.predict(batch.roast))
   expect (predictions.sum(each => each.chance) - F64(batches.count(batch => batch.passed))).abs()
     < 1e-6
-  for at in 0..6 {
+  for at in (if shape == :curved { 4 } else { 0 })..6 {
     expect predictions.sum(each => each.pushes[at].log_odds).abs() < 1e-6
   }
 }
@@ -99,8 +100,8 @@ test "a setting that never varied, or hardly did, decides nothing" {
   var batches =
     List.filled_by(99, at => Batch { roast: Roast { charge: 200.1 }, passed: at % 3 > 0 })
   batches.push(Batch { roast: Roast { charge: 200.101 }, passed: false })
-  prediction =
-    train(batches).predict(Roast { charge: 250.0, end: 240.1, origin: :kenya, is_decaf: true })
+  prediction = train(batches, each(Shape.all))
+    .predict(Roast { charge: 250.0, end: 240.1, origin: :kenya, is_decaf: true })
   expect (prediction.chance - 0.66).abs() < 0.01
 }
 

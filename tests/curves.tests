@@ -1,0 +1,102 @@
+import random
+import roast_model { Batch, Model, Shape, train }
+import ./sample
+import ./tasting { Roast, log_of, ten_of }
+
+fn chances(model: Model<Roast>, developments: [Duration]) -> List<Text> {
+  developments.map(development => model.predict(Roast { development }).chance.to_fixed(4))
+}
+
+test "curves find a sweet spot that straight training can't" {
+  log = log_of([1, 7, 9, 8, 2])
+  expect chances(train(log, :curved), [70s, 110s, 150s]) == ["0.1458", "0.8562", "0.2471"]
+  expect chances(train(log), [70s, 110s, 150s]) == ["0.4843", "0.5402", "0.5952"]
+}
+
+data Vast { development: Duration, end: F64 = 208.0, process: tasting.Process = :washed }
+  where 0s <= development <= 24h, 0.0 <= end <= 1000.0
+
+test "wider bounds give the same curve" {
+  log = log_of([1, 7, 9, 8, 2]).map(batch => Batch {
+    roast: Vast { development: batch.roast.development },
+    passed: batch.passed,
+  })
+
+  (development, expected) = each((70s, "0.1458"), (110s, "0.8562"), (150s, "0.2471"))
+  prediction = train(log, :curved).predict(Vast { development })
+  expect prediction.chance.to_fixed(4) == expected
+  expect prediction.pushes.all(push => push.outside is none)
+}
+
+test "a curve goes on falling outside the logs" {
+  plan = Roast { development: 170s, end: 212.0, process: :honey }
+  prediction = train(log_of([1, 7, 9, 8, 2]), :curved).predict(plan)
+  expect prediction.chance.to_fixed(4) == "0.0068"
+  expect "{prediction}" == """
+    chance of a pass: 0.7% (the average batch: 85.6%)
+       -6.77  development (logged only from 70s to 150s)
+        0.00  end (logged only at 208)
+        0.00  process (never logged)
+    """
+}
+
+test "logs in which both extremes beat the middle get a straight line" {
+  model = train(log_of([9, 4, 2, 5, 8]), each(Shape.all))
+  expect chances(model, [70s, 110s, 150s]) == ["0.5785", "0.5600", "0.5415"]
+}
+
+test "so does a number with only two different values" {
+  log = log_of([2]) + [9, 9, 9].flat_map(passes => ten_of(Roast { development: 110s }, passes))
+  prediction = train(log, each(Shape.all)).predict(Roast { development: 90s })
+  expect prediction.chance.to_fixed(4) == "0.6155"
+  expect prediction.pushes.all(push => push.outside is none)
+}
+
+data Unsigned { gas: F64 } where 0.0 <= gas <= 1.0
+data Signed { gas: F64 } where -1.0 <= gas <= 1.0
+
+test "values are counted as they were logged, even if scaling would round two together" {
+  (third, is_curved) = each((1e-20, true), (-0.0, false))
+  log = [(0.0, 9), (0.0, 9), (third, 9), (1.0, 2)]
+  unsigned = train(log.flat_map(((gas, passes)) => ten_of(Unsigned { gas }, passes)), :curved)
+  signed = train(log.flat_map(((gas, passes)) => ten_of(Signed { gas }, passes)), :curved)
+  chance = signed.predict(Signed { gas: 0.5 }).chance
+  expect chance.is_near(unsigned.predict(Unsigned { gas: 0.5 }).chance, 1e-9)
+  expect (chance > 0.65) == is_curved
+}
+
+fn true_chance(development: Duration) -> F64 {
+  1.0 / (1.0 + (((development.float_seconds() - 110.0) / 22.0).powi(2) - 2.0).exp())
+}
+
+test "600 simulated batches that are best at 110s give 170s next to no chance" {
+  var rng = random.new(7)
+  log = List.filled_by(600, _ => {
+    development = 60s + rng.below(80) * 1s
+    Batch { roast: Roast { development }, passed: rng.float() < true_chance(development) }
+  })
+
+  model = train(log, :curved)
+  for development in [70s, 90s, 110s, 130s] {
+    expect (model.predict(Roast { development }).chance - true_chance(development)).abs() < 0.06
+  }
+
+  expect model.predict(Roast { development: 170s }).chance < 0.02
+  expect train(log).predict(Roast { development: 170s }).chance > 0.7
+}
+
+test "whatever the logs, no value gets a lower push than both a smaller and a larger one" (
+  passing: sample.Roast,
+  more: List<Batch<sample.Roast>>,
+  failing: sample.Roast,
+  plans: [sample.Roast; 3],
+) {
+  batches = more + [Batch { roast: passing, passed: true }, Batch { roast: failing, passed: false }]
+  model = train(batches, each(Shape.all))
+  for at in 0..4 {
+    pushes = plans
+      .sorted_by(plan => roast_model.encode(plan)[at])
+      .map(plan => model.predict(plan).pushes[at].log_odds)
+    expect pushes[1] >= min(pushes[0], pushes[2]) - 1e-9 * max(pushes[1].abs(), 1.0)
+  }
+}
