@@ -44,8 +44,8 @@ All of these hold with either training.
   highest push that the record accepts beside the plan's other settings, and the lowest of any that
   tie. It's only given if it raises the push by at least 0.5. Tips come in order of that gain,
   largest first, and in the record's order on a tie.
-- Pushes or gains that are within a billionth of the highest tie with it, so that rounding doesn't
-  choose a tip or its place.
+- A push or a gain ties with the highest if it's short by at most a billionth of that, or of 1 if
+  that's more. So rounding doesn't choose a tip, or its place.
 - Logged numbers are compared as floats, which is how they're learned from. So two that differ only
   beyond a float's 15 to 17 digits count as one value. A tip still takes a logged value exactly.
 - A field that never varied in the logs has no push, even if it was always 0. An option that never

@@ -61,6 +61,7 @@ all six of a roastery's fields and a made-up log. Run it with `stet run demo/mai
 | `train(batches, :curved)` | Returns a `Model<R>` with curves. It fails unless some batches passed and some failed. |
 | `train(batches)` | Does the same with straight lines. |
 | `model.predict(plan)` | Returns a `Prediction { chance, baseline, pushes }`, with a `Push { field, log_odds, outside }` for each field. |
+| `model.advise(plan)` | Returns a list of `Tip { field, from, to, gain, roast, prediction }`, which may be empty. |
 | `encode(roast)`, `column_names<R>()` | Return a roast's columns, and their names. |
 
 Put values from a sensor or a form through `read_roast`, as the example does. A `Roast` can't hold
@@ -114,6 +115,23 @@ none. It's shown at the end of the field's line:
 ```
 Each field is judged alone, by its two ends. So there's no warning for a gap between logged values,
 or for a mix of settings that you've never tried together.
+
+## Advice
+
+Either kind of model can advise on a plan. It gives at most one tip for each number, and none for a
+choice. A tip has the field's name, the changed roast and its prediction, and is found like this:
+
+1. Sort that field's logged values, and drop a twentieth of them, rounded down, from each end.
+2. Of the rest, keep those that your record accepts, with the plan's other settings as they are.
+3. Take the one with the highest push, and the lowest of any that tie.
+4. Give the tip only if it raises that push by at least 0.5.
+
+Tips come in order of that gain, largest first, and in the record's order on a tie. Each is a change
+to your plan alone, and two together may break a rule such as `fan + gas <= 10`. So to make a second
+change, ask for advice on the first tip's roast.
+
+**Tips from a few dozen batches may be luck,** and with fewer than twenty, no odd batch is dropped.
+A model keeps every batch's settings for its tips, and each call of `advise` sorts them.
 
 ## Notes and ditto marks
 

@@ -3,12 +3,12 @@
 part of roast_model
 
 import time
-import type_parts { Nothing, Range, Refused, Rule, Unmet }
+import type_parts { Each, Nothing, Range, Refused, Rule, Unmet }
 import ./conditions
 import ./encoding { Field, Limit, Value }
 
 // A type that a roast's field can have. A program's types meet this without saying so.
-pub trait Setting reads, builds {
+pub trait Setting: Owned + Copy reads, builds {
   internal declared() -> Declared
   internal value(self) -> Value
 

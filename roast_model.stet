@@ -2,7 +2,7 @@
 
 pub module
 
-part records, cells, logs
+part records, cells, logs, advice
 
 import ./coverage { Coverage, coverage_of }
 import ./encoding
@@ -23,8 +23,13 @@ pub data Batch<R> { roast: R, passed: Bool }
 // find a sweet spot, with failures on both sides.
 pub type Shape = straight | curved
 
-// What was learned from batches of R.
-pub type Model<R> { scorer: Scorer, coverages: List<Coverage> }
+// What was learned from batches of R. `logged` has each field's value in each batch, in its own
+// type, since a tip has to give one back exactly.
+pub type Model<R: record of Setting> {
+  scorer: Scorer,
+  coverages: List<Coverage>,
+  logged: Each<R, List>,
+}
 
 // Logs can only show what makes a roast fail if they have both outcomes.
 pub type CannotTrain = no_batches | none_passed | none_failed
@@ -61,16 +66,17 @@ pub fn train<R: record of Setting>(batches: [Batch<R>], shape: Shape = :straight
   if not batches.any(batch => batch.passed) { fail :none_passed }
   if batches.all(batch => batch.passed) { fail :none_failed }
 
+  logged = Each<R, List> { for part<F> => batches.map(batch => batch.roast[part]) }
   var coverages = List<Coverage>(), curved = List<Size>()
   for part<F> in R {
-    values = batches.map(batch => batch.roast[part].value())
+    values = logged[part].map(setting => setting.value())
     covered = coverage_of(fields_of<R>[part.index], values)
     if shape == :curved and covered.has_middle(values) { curved.push(part.index) }
     coverages.push(covered)
   }
 
   examples = batches.map(batch => Example { columns: encode(batch.roast), passed: batch.passed })
-  Model { scorer: Scorer.learn(fields_of<R>, examples, curved), coverages }
+  Model { scorer: Scorer.learn(fields_of<R>, examples, curved), coverages, logged }
 }
 
 // Returns the chance that a planned roast passes, how far each field pushed it, and which fields

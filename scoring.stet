@@ -42,7 +42,7 @@ Prediction is Shown {
 }
 
 // Rounding mustn't show a certainty that the model doesn't have.
-fn percent(chance: F64) -> Text {
+pub fn percent(chance: F64) -> Text {
   if chance < 0.001 { return "under 0.1%" }
   if chance > 0.999 { return "over 99.9%" }
   "{(100.0 * chance).to_fixed(1)}%"
@@ -152,6 +152,9 @@ pub fn Scorer.predict(
 
   Prediction { chance: chance_of(@baseline + total), baseline: @baseline, pushes }
 }
+
+// Returns the push that `predict` would give one field, whatever the others are.
+pub fn Scorer.push(self, at: Size, columns: [F64]) -> F64 { push_of(@terms[at], columns) }
 
 // Nothing but the baseline and the pushes goes into the chance.
 pub spec fn Prediction.adds_up(self) -> Bool {

@@ -1,0 +1,90 @@
+// Finds which one number to change in a plan, and what to change it to.
+
+part of roast_model
+
+// A change to one number of a plan. `from` and `to` are written as in a refusal, and `gain` is how
+// much the change raises that field's push.
+pub data Tip<R> { field: Text, from: Text, to: Text, gain: F64, roast: R, prediction: Prediction }
+
+Tip<R> is Shown {
+  fn text(self) -> Text {
+    "{@field}: from {@from} to {@to}, for a chance of {scoring.percent(@prediction.chance)}"
+  }
+}
+
+const least_gain = 0.5
+
+// Logs that are symmetric give pushes that differ only by rounding, which mustn't break their tie.
+const tie_margin = 1e-9
+
+// Returns at most one tip for each number, with the largest gain first. Each is a change to the
+// plan as it's given, and not to the tip before it.
+pub fn Model.advise<R: Owned + record of Setting>(self, plan: R) -> List<Tip<R>> {
+  var found = List<Tip<R>>()
+  for at in 0..fields_of<R>.size {
+    if @tip_for(plan, at) is some(tip) { found.push(tip) }
+  }
+
+  var tips = List<Tip<R>>()
+  while first_highest(found.map(tip => tip.gain)) is some(next) { tips.push(found.remove(next)) }
+  tips
+}
+
+// `at` is the field's position in the record.
+fn Model.tip_for<R: Owned + record of Setting>(self, plan: R, at: Size) -> Tip<R>? {
+  field = fields_of<R>[at]
+  :number(bounds) = field.kind else return none
+
+  numbers = @logged_numbers(at)
+  accepted = usual_batches(numbers).filter(batch => @borrowing(plan, at, batch) is not none)
+  best = try first_highest(accepted.map(batch => @scorer.push(at, [bounds.scale(numbers[batch])])))
+  roast = @borrowing(plan, at, accepted[best]) else panic("it was accepted before")
+
+  prediction = @predict(roast)
+  gain = prediction.pushes[at].log_odds - @predict(plan).pushes[at].log_odds
+  if not (gain >= least_gain) { return none }
+
+  (from, to) = (values_of(plan)[at].as_number(), values_of(roast)[at].as_number())
+  Tip {
+    field: field.name,
+    from: "{from}{bounds.unit}",
+    to: "{to}{bounds.unit}",
+    gain,
+    roast,
+    prediction,
+  }
+}
+
+// Returns the number that a field had in each batch.
+fn Model.logged_numbers<R: record of Setting>(self, at: Size) -> List<F64> {
+  for part<F> in R {
+    if part.index == at {
+      return @logged[part].map(setting => setting.value().as_number())
+    }
+  }
+
+  panic("the record has that field")
+}
+
+// Returns the plan with one field as it was in a logged batch, or none if the record refuses that.
+fn Model.borrowing<R: Owned + record of Setting>(self, plan: R, at: Size, batch: Size) -> R? {
+  (R {
+    for part<F> => if part.index == at { @logged[part][batch] } else { plan[part] }
+  }) catch Unmet(_) {
+    none
+  }
+}
+
+// Returns the positions of the numbers from the lowest to the highest, without a twentieth at each
+// end. That keeps one odd batch from becoming a recipe.
+fn usual_batches(numbers: [F64]) -> List<Size> {
+  odd = numbers.size / 20
+  order = List.filled_by(numbers.size, at => (numbers[at], at)).sorted_by(pair => pair.0)
+  order[odd..order.size - odd].map(pair => pair.1)
+}
+
+// Returns the position of the first number that ties for the highest.
+fn first_highest(numbers: [F64]) -> Size? {
+  highest = try numbers.max()
+  numbers.find_where(number => number >= highest - tie_margin * max(highest.abs(), 1.0))
+}
