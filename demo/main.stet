@@ -1,4 +1,5 @@
-// Learns from a made-up log that has one sensor glitch in it, and then judges three planned roasts.
+// Learns from a made-up log that has one sensor glitch in it, and then judges and advises on
+// planned roasts.
 import roast_model
 
 type Celsius = F64 where 100.0 <= it <= 260.0
@@ -18,9 +19,16 @@ data Roast {
 
 const log: Str = embed "roasts.csv"
 
+fn judge(title: Str, plan: Roast, model: roast_model.Model<Roast>) {
+  Console.print("\n{title}, {model.predict(plan)}")
+  tips = model.advise(plan)
+  if tips.is_empty() { Console.print("No tips.") }
+  for tip in tips { Console.print("Try {tip}") }
+}
+
 fn main() {
   batches = roast_model.read_log_skipping<Roast>(log, refused => Console.print("Skipped {refused}"))
-  model = roast_model.train(batches)
+  model = roast_model.train(batches, :curved)
   Console.print("Learned from {batches.size} batches.")
 
   hot_and_fast = Roast {
@@ -32,10 +40,13 @@ fn main() {
     process: :natural,
   }
 
-  Console.print("\nHot and fast, {model.predict(hot_and_fast)}")
+  judge("Hot and fast", hot_and_fast, model)
 
   gentler = Roast { ..hot_and_fast, charge_temperature: 196.0, development: 110s }
-  Console.print("\nCooler and longer, {model.predict(gentler)}")
+  judge("Cooler and longer", gentler, model)
+
+  // No logged batch was developed for this long.
+  judge("Much longer", Roast { ..gentler, development: 200s }, model)
 
   // Values from a form or a sensor go through read_roast, which refuses what a Roast can't hold.
   typed_in = roast_model.read_roast<Roast>([
@@ -50,5 +61,5 @@ fn main() {
     return
   }
 
-  Console.print("\nAs typed, {model.predict(typed_in)}")
+  judge("As typed", typed_in, model)
 }

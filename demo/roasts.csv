@@ -59,3 +59,9 @@ batch,charge_temperature,first_crack,development,end_temperature,origin,process,
 158,186.5,8m09s,1m38s,216.5,ethiopia,washed,yes
 159,191.9,10m23s,1m49s,224.0,brazil,washed,no
 160,202.6,9m12s,1m18s,212.8,kenya,washed,yes
+161,195.3,9m04s,2m32s,211.4,brazil,washed,yes
+162,191.7,9m21s,2m38s,209.6,colombia,washed,no
+163,199.5,8m49s,2m44s,212.0,ethiopia,natural,no
+164,188.9,9m33s,2m49s,210.3,kenya,washed,no
+165,197.1,8m56s,2m55s,208.7,brazil,honey,no
+166,193.6,9m12s,3m02s,211.1,colombia,washed,no
