@@ -20,7 +20,7 @@ data Roast {
 const batch_count = 1_000_000
 
 // `chance_at` gives the true chance of a pass at a charge temperature.
-fn learn(chance_at: fn(F64) -> F64) -> roast_model.Model<Roast> {
+fn learn(shape: roast_model.Shape, chance_at: fn(F64) -> F64) -> roast_model.Model<Roast> {
   var rng = random.new(1), log = "charge,first_crack,development,end,origin,process,passed\n"
   for at in 0..batch_count {
     charge = 180.0 + 40.0 * F64(at) / F64(batch_count)
@@ -29,7 +29,7 @@ fn learn(chance_at: fn(F64) -> F64) -> roast_model.Model<Roast> {
     log.add("{origin},{Process.all[rng.below(3)]},{rng.float() < chance_at(charge)}\n")
   }
 
-  roast_model.train(roast_model.read_log<Roast>(log))
+  roast_model.train(roast_model.read_log<Roast>(log), shape)
 }
 
 fn plan(charge: Celsius) -> Roast {
@@ -45,6 +45,16 @@ fn plan(charge: Celsius) -> Roast {
 
 fn gentle_slope(charge: F64) -> F64 { 1.0 / (1.0 + ((charge - 200.0) / 5.0).exp()) }
 
+fn sweet_spot(charge: F64) -> F64 { 1.0 / (1.0 + (((charge - 195.0) / 8.0).powi(2) - 2.0).exp()) }
+
+// Only the charge matters in these logs, so it's all that should get a tip.
+fn expect_tip(model: roast_model.Model<Roast>, charge: F64) {
+  tips = model.advise(plan(215.0))
+  if not (tips.size == 1 and (tips[0].roast.charge - charge).abs() < 0.2) {
+    panic("a charge of {charge} was best, but the tips were {tips}")
+  }
+}
+
 data Absurd { gas: F64 } where 0.0 <= gas <= 1e9
 
 // Weights are greatest when very many batches are told apart by a sliver of their bounds.
@@ -55,17 +65,40 @@ fn learn_from_sliver() -> roast_model.Model<Absurd> {
   }))
 }
 
+// So are bends, which need a third value. The middle one passes.
+fn learn_curve_from_sliver() -> roast_model.Model<Absurd> {
+  batches = List.filled_by(batch_count, at => roast_model.Batch {
+    roast: Absurd { gas: 0.06 * F64(at % 3) },
+    passed: at % 3 == 1,
+  })
+
+  roast_model.train(batches, :curved)
+}
+
 fn main() {
-  noisy = learn(gentle_slope)
+  noisy = learn(:straight, gentle_slope)
   chance = noisy.predict(plan(205.0)).chance
   if (chance - gentle_slope(205.0)).abs() > 0.01 {
     panic("the noisy log gave a chance of {chance}")
   }
 
-  sharp = learn(charge => if charge < 200.0 { 1.0 } else { 0.0 })
+  // The coolest twentieth of the charges is dropped.
+  expect_tip(noisy, 182.0)
+
+  sharp = learn(:straight, charge => if charge < 200.0 { 1.0 } else { 0.0 })
   (cool, hot) = (sharp.predict(plan(100.0)).chance, sharp.predict(plan(260.0)).chance)
   if not (0.999 < cool < 1.0 and 0.0 < hot < 0.001) { panic("the sharp log gave {cool} and {hot}") }
 
   unlit = learn_from_sliver().predict(Absurd { gas: 0.0 }).chance
   if not (0.75 < unlit < 0.8) { panic("the sliver gave a chance of {unlit}") }
+
+  curved = learn(:curved, sweet_spot)
+  edge = curved.predict(plan(183.0)).chance
+  if (edge - sweet_spot(183.0)).abs() > 0.01 { panic("the curved log gave a chance of {edge}") }
+  expect_tip(curved, 195.0)
+
+  sliver = learn_curve_from_sliver()
+  (middle, far) =
+    (sliver.predict(Absurd { gas: 0.06 }).chance, sliver.predict(Absurd { gas: 1e9 }).chance)
+  if not (0.5 < middle and 0.0 < far < 0.001) { panic("the curved sliver gave {middle} and {far}") }
 }
