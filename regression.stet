@@ -40,7 +40,10 @@ pub fn fit(examples: [Example], capped: Size = 0) -> Fit {
   for _ in 0..max_steps {
     (step, gain) = newton_step(examples, current, capped)
     current = current.moved(step, step_length(examples, current, step, gain))
-    if gain <= tolerance { return current }
+
+    // Capped columns are squares, so one example can be far enough out to hide the gain that the
+    // others have left. Until it's out of the way, each step moves its log odds by about 1.
+    if gain <= tolerance and (capped == 0 or current.is_settled(step, examples)) { return current }
   }
 
   panic("Newton's method converges on a strictly convex loss")
@@ -53,6 +56,14 @@ fn Fit.moved(self, step: Fit, length: F64) -> Fit {
     intercept: @intercept + length * step.intercept,
     weights: List.filled_by(@weights.size, at => @weights[at] + length * step.weights[at]),
   }
+}
+
+// Whether the step that led here hardly moved any example. That's judged against its log odds,
+// since rounding alone can move huge ones a long way.
+fn Fit.is_settled(self, step: Fit, examples: [Example]) -> Bool {
+  examples.all(example => {
+    step.log_odds(example.columns).abs() <= 0.001 * max(@log_odds(example.columns).abs(), 1.0)
+  })
 }
 
 fn Fit.loss(self, examples: [Example]) -> F64 {
@@ -79,9 +90,11 @@ fn newton_step(examples: [Example], current: Fit, capped: Size = 0) -> (Fit, F64
   for at in 0..width { hessian[at][at] = 1.0 }
 
   for example in examples {
-    chance = logistic(current.log_odds(example.columns))
-    error = (if example.passed { 1.0 } else { 0.0 }) - chance
-    curvature = chance * (1.0 - chance)
+    // This is the chance of the other outcome. Taking a chance from 1 would round a small one away.
+    sign = if example.passed { 1.0 } else { -1.0 }
+    miss = logistic(-sign * current.log_odds(example.columns))
+    error = sign * miss
+    curvature = miss * (1.0 - miss)
     for at, column in example.columns {
       downhill[at] += error * column
       add_scaled(edit hessian[at], example.columns[..at + 1], curvature * column)

@@ -105,3 +105,13 @@ test "so do capped columns whose best weights are 0, where only rounding pulls o
 
   expect_best_fit(examples, capped: 12)
 }
+
+test "one example that's very far out doesn't end a capped fit early" {
+  near = List.filled_by(100, at => Example { columns: [F64(at % 2)], passed: at % 2 == 0 })
+  expect_best_fit(near + [Example { columns: [1e14], passed: false }], capped: 1)
+}
+
+test "nor does it stall one, where the other examples' chances round to 1" {
+  near = List.filled_by(100, _ => Example { columns: [0.0], passed: true })
+  expect_best_fit(near + [Example { columns: [1e12], passed: false }], capped: 1)
+}

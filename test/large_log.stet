@@ -75,6 +75,16 @@ fn learn_curve_from_sliver() -> roast_model.Model<Absurd> {
   roast_model.train(batches, :curved)
 }
 
+// A square puts one odd batch so far out that it could hold up the bend which the others show.
+fn learn_curve_beside_odd_batch() -> roast_model.Model<Absurd> {
+  batches = List.filled_by(batch_count, at => roast_model.Batch {
+    roast: Absurd { gas: if at == 0 { 9e5 } else { F64(at % 3) } },
+    passed: at > 0 and at / 3 % 10 < (if at % 3 == 1 { 9 } else { 4 }),
+  })
+
+  roast_model.train(batches, :curved)
+}
+
 fn main() {
   noisy = learn(:straight, gentle_slope)
   chance = noisy.predict(plan(205.0)).chance
@@ -101,4 +111,7 @@ fn main() {
   (middle, far) =
     (sliver.predict(Absurd { gas: 0.06 }).chance, sliver.predict(Absurd { gas: 1e9 }).chance)
   if not (0.5 < middle and 0.0 < far < 0.001) { panic("the curved sliver gave {middle} and {far}") }
+
+  between = learn_curve_beside_odd_batch().predict(Absurd { gas: 9e3 }).chance
+  if between > 0.001 { panic("the odd batch left a chance of {between}") }
 }
