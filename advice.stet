@@ -20,18 +20,30 @@ const tie_margin = 1e-9
 // Returns at most one tip for each number, with the largest gain first. Each is a change to the
 // plan as it's given, and not to the tip before it.
 pub fn Model.advise<R: Owned + record of Setting>(self, plan: R) -> List<Tip<R>> {
+  claim every tip in result { @is_sound(tip, plan) }
+
   var found = List<Tip<R>>()
   for at in 0..fields_of<R>.size {
+    invariant every tip in found { @is_sound(tip, plan) }
+
     if @tip_for(plan, at) is some(tip) { found.push(tip) }
   }
 
   var tips = List<Tip<R>>()
-  while first_highest(found.map(tip => tip.gain)) is some(next) { tips.push(found.remove(next)) }
+  while first_highest(found.map(tip => tip.gain)) is some(next) {
+    invariant every tip in found { @is_sound(tip, plan) }
+    invariant every tip in tips { @is_sound(tip, plan) }
+
+    tips.push(found.remove(next))
+  }
+
   tips
 }
 
 // `at` is the field's position in the record.
 fn Model.tip_for<R: Owned + record of Setting>(self, plan: R, at: Size) -> Tip<R>? {
+  claim if result is some(tip) { @is_sound_at(at, tip, plan) }
+
   field = fields_of<R>[at]
   :number(bounds) = field.kind else return none
 
@@ -53,6 +65,34 @@ fn Model.tip_for<R: Owned + record of Setting>(self, plan: R, at: Size) -> Tip<R
     roast,
     prediction,
   }
+}
+
+spec fn Model.is_sound<R: Owned + record of Setting>(self, tip: Tip<R>, plan: R) -> Bool {
+  any at in 0..fields_of<R>.size { @is_sound_at(at, tip, plan) }
+}
+
+// The tip names the number `at`, changes only that, to a value that was logged, and raises its push
+// by at least 0.5. Its prediction is the one that its roast gets.
+spec fn Model.is_sound_at<R: Owned + record of Setting>(
+  self,
+  at: Int,
+  tip: Tip<R>,
+  plan: R,
+) -> Bool {
+  for part<F> in R {
+    if part.index == at {
+      if tip.field != part.name { return false }
+      if not @logged[part].any(setting => identical(setting, tip.roast[part])) { return false }
+    } else if not identical(tip.roast[part], plan[part]) {
+      return false
+    }
+  }
+
+  0 <= at < fields_of<R>.size
+    and fields_of<R>[at].kind is :number(_)
+    and identical(tip.prediction, @predict(tip.roast))
+    and tip.gain == tip.prediction.pushes[at].log_odds - @predict(plan).pushes[at].log_odds
+    and tip.gain >= 0.5
 }
 
 // Returns the number that a field had in each batch.

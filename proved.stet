@@ -2,7 +2,7 @@
 // in both places. These claims spell out the record's own numbers, so unlike those on the calls,
 // they also cover finding the bounds and the options.
 
-import ./roast_model { Refusal, text_given, times_given }
+import ./roast_model { Batch, Refusal, Shape, Tip, text_given, times_given }
 
 pub type Charge = F64 where 150.0 <= it <= 250.0
 pub type FirstCrack = Duration where 4m <= it <= 14m
@@ -73,4 +73,21 @@ pub fn predict_from(log: Str, cells: [(Text, Text)]) -> roast_model.Prediction {
 
   plan = roast_model.read_roast<Roast>(cells)
   roast_model.train(roast_model.read_log<Roast>(log)).predict(plan)
+}
+
+// This one does the same for advice, with either training.
+pub fn advise_from(batches: [Batch<Roast>], shape: Shape, plan: Roast) -> List<Tip<Roast>> {
+  claim if succeeds {
+    every tip in result {
+      tip.roast.origin == plan.origin
+        and tip.roast.is_decaf == plan.is_decaf
+        and if tip.field == "development" {
+          batches.any(batch => batch.roast.development == tip.roast.development)
+        } else {
+          tip.roast.development == plan.development
+        }
+    }
+  }
+
+  roast_model.train(batches, shape).advise(plan)
 }

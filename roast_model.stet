@@ -62,6 +62,9 @@ pub fn train<R: record of Setting>(batches: [Batch<R>], shape: Shape = :straight
       and every at, batch in batches { examples[at].passed == batch.passed }
   }
 
+  // What tips are taken from is just what was logged.
+  claim if succeeds { result.keeps(batches) }
+
   if batches.is_empty() { fail :no_batches }
   if not batches.any(batch => batch.passed) { fail :none_passed }
   if batches.all(batch => batch.passed) { fail :none_failed }
@@ -77,6 +80,14 @@ pub fn train<R: record of Setting>(batches: [Batch<R>], shape: Shape = :straight
 
   examples = batches.map(batch => Example { columns: encode(batch.roast), passed: batch.passed })
   Model { scorer: Scorer.learn(fields_of<R>, examples, curved), coverages, logged }
+}
+
+spec fn Model.keeps<R: record of Setting>(self, batches: [Batch<R>]) -> Bool {
+  for part<F> in R {
+    if not identical(@logged[part], batches.map(batch => batch.roast[part])) { return false }
+  }
+
+  true
 }
 
 // Returns the chance that a planned roast passes, how far each field pushed it, and which fields
