@@ -20,12 +20,17 @@ Outside is Shown {
 
 // `logged` has the field's value in each batch.
 pub fn coverage_of(field: Field, logged: [Value]) -> Coverage {
-  require not logged.is_empty()
+  require not logged.is_empty(), every value in logged { field.allows(value) }
+
+  claim result.describes(logged)
 
   match field.kind {
     :number(bounds) => {
       var low = logged[0].as_number(), high = low
-      for value in logged {
+      for at, value in logged {
+        invariant logged.has(:number(low)) and logged.has(:number(high))
+        invariant every earlier in logged[..at] { earlier is :number(n) and low <= n <= high }
+
         number = value.as_number()
         if number < low { low = number }
         if number > high { high = number }
@@ -34,6 +39,18 @@ pub fn coverage_of(field: Field, logged: [Value]) -> Coverage {
       :numbers(low, high, bounds.unit)
     }
     :choice(options) => :options(List.filled_by(options.size, at => logged.has(:option(at))))
+  }
+}
+
+// A number's ends were both logged, and nothing was logged beyond them.
+pub spec fn Coverage.describes(self, logged: [Value]) -> Bool {
+  match self {
+    :numbers(low, high, _) => logged.has(:number(low))
+      and logged.has(:number(high))
+      and every value in logged { value is :number(number) and low <= number <= high }
+    :options(occurred) => every at, has_occurred in occurred {
+      has_occurred == logged.has(:option(at))
+    }
   }
 }
 
@@ -57,4 +74,22 @@ pub fn Coverage.outside(self, value: Value) -> Outside? {
       :never_logged
     }
   }
+}
+
+// The value is below all the logged numbers or above them all, or is an option that never occurred.
+pub spec fn is_outside(value: Value, logged: [Value]) -> Bool {
+  :number(number) = value else return not logged.has(value)
+  logged.all(each => each is :number(other) and number < other)
+    or logged.all(each => each is :number(other) and number > other)
+}
+
+// Just the values that are outside the logs get a warning.
+pub proof fn warns_when_outside(covered: Coverage, logged: [Value], value: Value) {
+  require covered.describes(logged)
+  require match covered {
+    :numbers(_, _, _) => value is :number(number) and not number.is_nan()
+    :options(occurred) => value is :option(chosen) and 0 <= chosen < occurred.size
+  }
+
+  claim (covered.outside(value) is not none) == is_outside(value, logged)
 }

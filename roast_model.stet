@@ -62,7 +62,7 @@ pub fn train<R: record of Setting>(batches: [Batch<R>], shape: Shape = :straight
       and every at, batch in batches { examples[at].passed == batch.passed }
   }
 
-  // What tips are taken from is just what was logged.
+  // What tips and warnings go by is just what was logged.
   claim if succeeds { result.keeps(batches) }
 
   if batches.is_empty() { fail :no_batches }
@@ -85,6 +85,10 @@ pub fn train<R: record of Setting>(batches: [Batch<R>], shape: Shape = :straight
 spec fn Model.keeps<R: record of Setting>(self, batches: [Batch<R>]) -> Bool {
   for part<F> in R {
     if not identical(@logged[part], batches.map(batch => batch.roast[part])) { return false }
+    values = batches.map(batch => batch.roast[part].value())
+    if not (@coverages.get(part.index) is some(covered) and covered.describes(values)) {
+      return false
+    }
   }
 
   true
@@ -104,6 +108,11 @@ pub fn Model.predict<R: record of Setting>(self, plan: R) -> Prediction {
   spec columns = encoding.encode(fields_of<R>, values_of(plan))
   claim result.baseline == @scorer.baseline
   claim every at, push in result.pushes { push.log_odds == @scorer.push_for(at, columns[at]) }
+
+  // Each warning comes from what was logged of that field.
+  claim every at, push in result.pushes {
+    identical(push.outside, @coverages[at].outside(values_of(plan)[at]))
+  }
 
   values = values_of(plan)
   outside = List.filled_by(values.size, at => @coverages[at].outside(values[at]))

@@ -136,6 +136,8 @@ pub fn Scorer.predict(
     push.field == fields[at].name and push.log_odds.is_finite()
   }
 
+  claim every at, push in result.pushes { identical(push.outside, outside[at]) }
+
   // A field's push comes from its own columns and terms, and no others.
   claim every at, push in result.pushes { push.log_odds == @push_for(at, columns[at]) }
 
