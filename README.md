@@ -3,8 +3,9 @@
 A Stet package that learns from a roastery's logs which roasts pass the cupping panel. You declare
 a record with bounds on its numbers. The package scales each number by those bounds, gives each
 option of a choice its own column, and fits a logistic regression. It then gives the chance that a
-planned roast passes, and how far each field pushed it. A value that's out of bounds is refused,
-with its field named.
+planned roast passes, and how far each field pushed it. It can find a setting's sweet spot, warns
+of a plan that's outside the logs, and tells you what to change. A value that's out of bounds is
+refused, with its field named.
 
 Add it to a program with `stet add PATH_TO_THIS_FOLDER local/roast_model`.
 
@@ -48,8 +49,27 @@ chance of a pass: 48.1% (the average batch: 63.9%)
    +0.36  development
 ```
 A push is what a field adds to the log odds of a pass, compared with the average logged batch. So
--0.7 about halves the odds, and +0.7 about doubles them. demo/main.stet is a fuller program, with
-all six of a roastery's fields and a made-up log. Run it with `stet run demo/main.stet`.
+-0.7 about halves the odds, and +0.7 about doubles them.
+
+That model is straight. **For a real log, we recommend curves.** Say that you have ten washed
+batches, charged at 200, at each of 70s, 90s, 110s, 130s and 150s, of which 1, 7, 9, 8 and 2 passed:
+
+```stet
+model = roast_model.train(batches, :curved)
+plan = Roast { charge: 204.0, development: 170s, process: :natural }
+
+Console.print("{model.predict(plan)}")
+for tip in model.advise(plan) { Console.print("{tip}") }
+```
+```
+chance of a pass: 0.7% (the average batch: 85.6%)
+   -6.77  development (logged only from 70s to 150s)
+    0.00  charge (logged only at 200)
+    0.00  process (never logged)
+development: from 170s to 110s, for a chance of 85.6%
+```
+A straight model gives that plan 62.2%. demo/main.stet is a fuller program, with all six of a
+roastery's fields and a made-up log. Run it with `stet run demo/main.stet`.
 
 ## Calls
 
@@ -92,10 +112,10 @@ fluke in the last digit of a steady setting from deciding a plan, unless the set
 
 ## Curves
 
-**Train with curves.** To a straight model, more of a setting is always better or always worse, so
-it can't see a sweet spot, with failures on both sides. With curves, a number's push is a·z + b·z²,
-where z is how far it is from its logged mean. The bend, b, is never above 0, so both extremes never
-beat the middle. It's 0 if the logs have fewer than three different values of that number.
+To a straight model, more of a setting is always better or always worse, so it can't see a sweet
+spot, with failures on both sides. With curves, a number's push is a·z + b·z², where z is how far it
+is from its logged mean. The bend, b, is never above 0, so both extremes never beat the middle. It's
+0 if the logs have fewer than three different values of that number.
 
 - A curve is symmetric. If a little too short ruins a roast, and a little too long hardly matters,
   the model puts the sweet spot too far toward the gentle side.
@@ -106,13 +126,8 @@ beat the middle. It's 0 if the logs have fewer than three different values of th
 A field is outside the logs if it's a number below the lowest or above the highest that the model
 learned from, or an option that never occurred. The chance is still given, but that field's push is
 a guess. Its `outside` is then `:logged_only(low, high, unit)` or `:never_logged`, and is otherwise
-none. It's shown at the end of the field's line:
+none. It's shown at the end of the field's line, as above, with either training.
 
-```
-    0.00  end (logged only at 208)
-    0.00  process (never logged)
-   +0.34  development (logged only from 70s to 150s)
-```
 Each field is judged alone, by its two ends. So there's no warning for a gap between logged values,
 or for a mix of settings that you've never tried together.
 
@@ -174,6 +189,11 @@ Between them, those have every type in the table above. By the bounds that the p
   reported. `read_log` returns as many batches as there are rows.
 - `train` fails exactly when one of the outcomes is missing. Otherwise it encodes every batch, and
   each one reaches the fit with its own outcome.
+- A tip names a number, and differs from the plan only in that one, by taking a value that's in the
+  batches. It raises that push by at least 0.5, and its prediction is the one that `predict` gives
+  its roast. That a tip is given when it should be, and is the best one, is only tested.
+- A field gets a warning exactly when it's below or above all of its logged numbers, compared as
+  floats, or is an option that never occurred. The ends and words that it shows are tested.
 
 proved.stet also covers finding the bounds, for two records. One has every type of field, and its
 columns are those that its declared bounds and options give. The other has two temperatures, and is
@@ -191,12 +211,16 @@ accepted exactly when both are given once and are within their declared bounds.
 - Your record's own `where` is checked on every roast that's read, which covers open ends, steps,
   gaps, rules about several fields, and numbers that a float can't tell from a bound. That such a
   refusal names the field which is really at fault is tested.
-- Tests show that training finds the best fit for all of its batches, and recovers the chances
-  behind simulated logs. That the learned weights are finite is checked whenever a model is trained.
+- Tests show that either training finds the best fit for all of its batches, within the two limits
+  on a bend, and recovers the chances behind simulated logs. That the learned weights are finite,
+  and that no bend is above 0, is checked whenever a model is trained. That no value then gets a
+  lower push than both a smaller and a larger one, apart from rounding, is tested.
+- Your record's `where` is checked on every roast that's considered for a tip. Which tips are given,
+  and their order, are tested against a plain version on generated logs.
 - Tests show that wider bounds change no chance and no push, apart from rounding, until they're a
   billion times as wide as both the number's standard deviation and 0.5% of its mean. They also show
   that a field which never varied has no push.
 - The logistic curve, which turns log odds into a chance, is tested. A chance can't be 0 or 1
   because it's held 2^-53 away from both.
-- A script reads and learns from logs of a million batches, which takes a few seconds for each.
-  It also learns from five million batches under absurdly wide bounds.
+- A script reads and learns from logs of a million batches, which takes a few seconds for each,
+  with curves and advice too. It also learns from five million batches under absurdly wide bounds.

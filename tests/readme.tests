@@ -1,6 +1,7 @@
-// README.md's example, which has to print what's shown there.
+// README.md's examples, which have to print what's shown there.
 
 import roast_model
+import ./tasting { ten_of }
 
 type Celsius = F64 where 100.0 <= it <= 260.0
 type Development = Duration where 0s <= it <= 6m
@@ -35,4 +36,27 @@ test "the example prints what it shows" {
        +0.01  process
        +0.36  development
     """
+}
+
+test "so does the one with curves" {
+  batches = [(70s, 1), (90s, 7), (110s, 9), (130s, 8), (150s, 2)].flat_map(
+    ((development, passes)) => {
+      ten_of(Roast { charge: 200.0, development, process: :washed }, passes)
+    }
+  )
+
+  model = roast_model.train(batches, :curved)
+  plan = Roast { charge: 204.0, development: 170s, process: :natural }
+
+  var out = "{model.predict(plan)}"
+  for tip in model.advise(plan) { out.add("\n{tip}") }
+  expect out == """
+    chance of a pass: 0.7% (the average batch: 85.6%)
+       -6.77  development (logged only from 70s to 150s)
+        0.00  charge (logged only at 200)
+        0.00  process (never logged)
+    development: from 170s to 110s, for a chance of 85.6%
+    """
+
+  expect roast_model.train(batches).predict(plan).chance.to_fixed(3) == "0.622"
 }
