@@ -31,14 +31,14 @@ All of these hold with either training.
   extreme answer. For that, a number is measured by the greatest of these, in its own units: its
   standard deviation in the logs, 0.5% of its mean there without the sign, and a billionth of its
   range.
-- A setting that's steady at 0 has no shield from a fluke, since 0.5% of its mean is next to nothing.
-  There's only the warning that a plan is outside the logs.
+- A setting that's steady at 0 has no shield from a fluke, since 0.5% of its mean is next to
+  nothing. There's only the warning that a plan is outside the logs.
 - With curves, a number's push is a·z + b·z², where z is its distance from its logged mean, divided
   by that measure. The bend, b, is penalized like any other weight. It's never above 0, and is 0 for
   a number with fewer than three different values in the logs. Training finds the best fit that
   keeps both limits.
-- A field is outside the logs if it's a number below the lowest or above the highest that was learned
-  from, or an option that never occurred. The chance is still given.
+- A field is outside the logs if it's a number below the lowest or above the highest that was
+  learned from, or an option that never occurred. The chance is still given.
 - A plan gets at most one tip for each number, and none for a choice. A twentieth of that number's
   sorted values, rounded down, is dropped from each end. Of the rest, the tip is the one with the
   highest push that the record accepts beside the plan's other settings, and the lowest of any that
@@ -74,8 +74,8 @@ All of these hold with either training.
   the header, once its columns are found. If it's refused, `read_log_skipping` reports it and goes
   on with those columns. The refusal's column is then the whole joined name.
 - Joined lines pass for a note, and are read as one batch with no report, if one of them also lacks
-  a cell, as `72s,216,"` and then `104s,207,",yes` do under a header of four names. So do two batches
-  with only a lone CR between them.
+  a cell, as `72s,216,"` and then `104s,207,",yes` do under a header of four names. So do two
+  batches with only a lone CR between them.
 - A record doesn't build if it has a field called `passed`, or a number whose bounds are equal.
 - Nor does it build if a condition, or a part of one, is about just one number and isn't a plain
   range, since that may be a bound. That includes `fan is 1..=5` and `is_even(fan)`. A gap
