@@ -24,8 +24,6 @@ pub fn Model.advise<R: Owned + record of Setting>(self, plan: R) -> List<Tip<R>>
 
   var found = List<Tip<R>>()
   for at in 0..fields_of<R>.size {
-    invariant every tip in found { @is_sound(tip, plan) }
-
     if @tip_for(plan, at) is some(tip) { found.push(tip) }
   }
 

@@ -48,9 +48,8 @@ pub spec fn Coverage.describes(self, logged: [Value]) -> Bool {
     :numbers(low, high, _) => logged.has(:number(low))
       and logged.has(:number(high))
       and every value in logged { value is :number(number) and low <= number <= high }
-    :options(occurred) => every at, has_occurred in occurred {
-      has_occurred == logged.has(:option(at))
-    }
+    :options(occurred) => logged.all(value => value is :option(_))
+      and every at, has_occurred in occurred { has_occurred == logged.has(:option(at)) }
   }
 }
 
