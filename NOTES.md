@@ -1,7 +1,11 @@
 # Notes
 
 ## Open questions
-None.
+1. Should clock form be read with a fraction of a second, or a minus sign? A time that's given with
+   units can have either, and hiding them would give `6:00 is outside its bounds, 0:00 to 6:00`. So
+   they're shown, as in `6:00.4` and `-0:05`. But the ticket's clock form has only digits, so those
+   two texts are refused as input, even if they came from a tip. Write `6m0.4s` and `-5s`, or use
+   the tip's roast.
 
 ## What must always hold
 1. Every scaled number lies between 0 and 1.
@@ -18,6 +22,8 @@ None.
 8. A tip is always a roast that my record accepts. It differs from my plan only in the named field,
    by taking a value that I've logged, and its prediction is just what I'd get by asking for it.
 9. Apart from rounding, no value of a number gets a lower push than both a smaller and a larger one.
+10. A time means the same in clock form as with units. Rewriting a log or a plan from one to the
+    other changes no chance, push, warning or tip.
 
 All of these hold with either training.
 
@@ -60,9 +66,14 @@ All of these hold with either training.
 - Spaces around a cell or a column's name are ignored, and so are columns that aren't fields, even
   if they share a name. Otherwise a name has to match its field's exactly.
 - An option may be written in any capitals, unless it could then be either of two.
-- A duration needs its units, since `9:30` could be minutes or hours. A Decimal with too many places
-  is refused, and not rounded. An F64 is read as the nearest float, and a duration is rounded down
-  to a microsecond, before their bounds are checked.
+- A duration is read with units or in clock form, and no other type takes clock form. Two parts are
+  always minutes and seconds, and three are hours, minutes and seconds. The first part has one digit
+  or more, and each later one has two, from 00 to 59. A bare number is refused, apart from `0`.
+- A duration is written in clock form in a refusal for being out of bounds, a warning and a tip,
+  including its `from` and `to`. It has two parts under an hour and three from an hour up, with no
+  extra zero in front. A broken rule is quoted as declared, and an unreadable cell as typed.
+- A Decimal with too many places is refused, and not rounded. An F64 is read as the nearest float,
+  and a duration is rounded down to a microsecond, before their bounds are checked.
 - A log fails as a whole, even when lines may be skipped, if its header lacks or repeats a field or
   `passed`, if a line has more or fewer cells than the header, or if it isn't valid CSV.
 - A number that's too large for its type is refused as unreadable.
