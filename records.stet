@@ -4,6 +4,7 @@ part of roast_model
 
 import time
 import type_parts { Each, Nothing, Range, Refused, Rule, Unmet }
+import ./clock_form
 import ./conditions
 import ./encoding { Field, Limit, Value }
 
@@ -69,7 +70,7 @@ F64 is Setting {
 Duration is Setting {
   fn declared() -> Declared { :number([], "s") }
   fn value(self) -> Value { :number(@float_seconds()) }
-  spec fn number_in(cell: Str) -> F64? { time.parse_duration(cell)?.float_seconds() }
+  spec fn number_in(cell: Str) -> F64? { duration_in(cell)?.float_seconds() }
 
   fn is_past(self, limit: Limit) -> Bool {
     time.parse_duration(limit.words) is some(end) and limit.leaves_out(self, end)
@@ -77,10 +78,14 @@ Duration is Setting {
 
   fn read(field: Field, cell: Str) -> Duration {
     duration =
-      time.parse_duration(cell) else fail unreadable(field.name, cell, "a duration, such as 9m30s")
+      duration_in(cell) else fail unreadable(field.name, cell, "a duration, such as 9:30 or 9m30s")
     field.check(duration.float_seconds())
     duration
   }
+}
+
+fn duration_in(cell: Str) -> Duration? {
+  if cell.has(':') { clock_form.parse(cell) } else { time.parse_duration(cell) }
 }
 
 every Decimal is Setting {

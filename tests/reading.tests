@@ -54,7 +54,8 @@ test "a refusal says what was wrong" {
   expect complaint("first_crack", "1h") == "first_crack: 3600s is outside its bounds, 240s to 840s"
   expect complaint("charge", "NaN") == `charge: "NaN" isn't a number`
   expect complaint("charge", "1e999") == `charge: "1e999" isn't a number`
-  expect complaint("first_crack", "9:30") == `first_crack: "9:30" isn't a duration, such as 9m30s`
+  expect complaint("first_crack", "9:75")
+    == `first_crack: "9:75" isn't a duration, such as 9:30 or 9m30s`
   expect complaint("development", "95.5") == `development: "95.5" isn't a whole number`
   expect complaint("end", "240.14") == `end: "240.14" isn't a number with at most 1 decimal place`
   expect complaint("origin", "mars") == `origin: "mars" isn't one of brazil, ethiopia, kenya`

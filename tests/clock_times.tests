@@ -1,0 +1,73 @@
+// Times in clock form, in plans and logs and in what's said about them.
+
+import roast_model { Batch, encode, read_log, read_log_skipping, read_roast, train }
+import ./tasting { Roast, log_of }
+
+const header = "development,end,process,passed\n"
+
+fn plan_of(development: Str, end: Str = "208") -> Roast {
+  read_roast<Roast>([("development", development), ("end", end), ("process", "washed")])
+}
+
+fn complaint(development: Str, end: Str = "208") -> Text {
+  _ = plan_of(development, end) catch refusal { return "{refusal}" }
+  "none"
+}
+
+type Writing = clock | units | mixed
+
+// Ten batches at each of five times. If it's mixed, every other line has units.
+fn the_log(writing: Writing) -> List<Batch<Roast>> {
+  var log = copy header
+  for (clock, units, passes) in [
+    ("1:10", "70s", 1),
+    ("1:30", "1m30s", 7),
+    ("1:50", "110s", 9),
+    ("2:10", "2m10s", 8),
+    ("2:30", "150s", 2),
+  ] {
+    for at in 0..10 {
+      has_units = writing == :units or (writing == :mixed and at % 2 == 1)
+      log.add("{if has_units { units } else { clock }},208,washed,{at < passes}\n")
+    }
+  }
+
+  read_log<Roast>(log)
+}
+
+test "a time gives the same roast however it's written" {
+  expect plan_of(each("1:50", "01:50", "0:01:50", " 1:50 ", "110s", "1m50s"))
+    == Roast { development: 110s }
+}
+
+test "times on the bounds are accepted" {
+  expect encode(plan_of("0:00"))[0] == 0.0 and encode(plan_of("6:00"))[0] == 1.0
+}
+
+test "a log may have either form, or mix them" {
+  log = the_log(each(Writing.all))
+  expect log == log_of([1, 7, 9, 8, 2])
+
+  model = train(log, :curved)
+  expect ["1:10", "1:50", "2:30"].map(time => model.predict(plan_of(time)).chance.to_fixed(4))
+    == ["0.1458", "0.8562", "0.2471"]
+}
+
+test "an unreadable time is quoted as it was typed, and only its line is skipped" {
+  time = each("1:60", "1:5", ":50", "1:", "0:1:50", "0:60:00", "1:50s", "110")
+  refusal = "development: \"{time}\" isn't a duration, such as 9:30 or 9m30s"
+  expect complaint(time) == refusal
+
+  var reports = List<Text>()
+  log = "{header}1:10,208,washed,no\n{time},208,washed,no\n1:50,208,washed,yes\n"
+  expect read_log_skipping<Roast>(log, refused => reports.push("{refused}")) == [
+    Batch { roast: Roast { development: 70s }, passed: false },
+    Batch { roast: Roast { development: 110s }, passed: true },
+  ]
+  expect reports == ["line 3: {refusal}"]
+}
+
+test "only a duration takes clock form" {
+  expect complaint("1:50", end: "3:28") == `end: "3:28" isn't a number`
+  expect complaint("1:50", end: "912") == "end: 912 is outside its bounds, 150 to 250"
+}
