@@ -63,10 +63,10 @@ for tip in model.advise(plan) { Console.print("{tip}") }
 ```
 ```
 chance of a pass: 0.7% (the average batch: 85.6%)
-   -6.77  development (logged only from 70s to 150s)
+   -6.77  development (logged only from 1:10 to 2:30)
     0.00  charge (logged only at 200)
     0.00  process (never logged)
-development: from 170s to 110s, for a chance of 85.6%
+development: from 2:50 to 1:50, for a chance of 85.6%
 ```
 A straight model gives that plan 62.2%. demo/main.stet is a fuller program, with all six of a
 roastery's fields and a made-up log. Run it with `stet run demo/main.stet`.

@@ -57,8 +57,8 @@ fn Model.tip_for<R: Owned + record of Setting>(self, plan: R, at: Size) -> Tip<R
   (from, to) = (values_of(plan)[at].as_number(), values_of(roast)[at].as_number())
   Tip {
     field: field.name,
-    from: "{from}{bounds.unit}",
-    to: "{to}{bounds.unit}",
+    from: encoding.written(from, bounds.unit),
+    to: encoding.written(to, bounds.unit),
     gain,
     roast,
     prediction,

@@ -17,3 +17,20 @@ fn later_part(part: Str) -> Int? {
   number = try part.parse_digits(10)
   if part.size == 2 and number < 60 { number } else { none }
 }
+
+// Writes a count of seconds. A sign or a fraction is kept, as in -0:05 and 6:00.4, or a time that's
+// just out of bounds would look the same as its bound.
+pub fn format(seconds: F64) -> Text {
+  digits = "{seconds.abs()}"
+  (before_point, after_point) = digits.cut('.')
+
+  // No Duration is so long or short that it has an exponent, but a caller can build any Refusal.
+  if digits.has('e') { return "{seconds}s" }
+  whole = before_point.parse_digits(10) else return "{seconds}s"
+
+  (hours, minutes) = (whole / 3600, whole / 60 % 60)
+  sign = if seconds < 0.0 { "-" } else { "" }
+  start = if hours == 0 { "{minutes}" } else { "{hours}:{minutes.zero_pad(2)}" }
+  fraction = if after_point is some(places) { ".{places}" } else { "" }
+  "{sign}{start}:{(whole % 60).zero_pad(2)}{fraction}"
+}

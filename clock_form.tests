@@ -37,3 +37,45 @@ test "a time that's too long for a Duration is refused, and not cut down to fit"
   expect parse(each("19215358410:07", "320255973:30:07")) is none
   expect parse(each("{Int.max_value()}", "9".repeat(50)) + each(":59", ":59:59")) is none
 }
+
+test "a time has three parts from an hour up, and no extra zero in front" {
+  (time, expected) = each(
+    (0s, "0:00"),
+    (45s, "0:45"),
+    (1m, "1:00"),
+    (9m + 5s, "9:05"),
+    (1h - 1s, "59:59"),
+    (1h, "1:00:00"),
+    (75m, "1:15:00"),
+    (100h + 61s, "100:01:01"),
+  )
+
+  expect format(time.float_seconds()) == expected
+}
+
+test "a sign and a fraction of a second are kept, and never rounded away" {
+  (time, expected) = each(
+    (1us, "0:00.000001"),
+    (6m + 400ms, "6:00.4"),
+    (1h - 1us, "59:59.999999"),
+    (1h + 50ms, "1:00:00.05"),
+    (-1us, "-0:00.000001"),
+    (-5s, "-0:05"),
+    (-75m, "-1:15:00"),
+  )
+
+  expect format(time.float_seconds()) == expected
+}
+
+test "whole seconds are read back as they were written" (seconds: u32) {
+  expect parse(format(F64(seconds))) == Int(seconds) * 1s
+}
+
+test "every Duration is written in clock form" (time: Duration) {
+  expect format(time.float_seconds()).has(':')
+}
+
+test "a number that no Duration has is left in seconds" {
+  seconds = each(1.5e-9, 1e19, -1.5e300, F64.infinity(), F64.nan())
+  expect format(seconds) == "{seconds}s"
+}

@@ -1,6 +1,6 @@
 // Keeps what the logs covered of each field, to warn of a plan that goes beyond it.
 
-import ./encoding { Field, Value }
+import ./encoding { Field, Value, written }
 
 // A number's lowest and highest logged values, or whether each option occurred.
 pub type Coverage = numbers(low: F64, high: F64, unit: Text) | options(occurred: List<Bool>)
@@ -11,8 +11,9 @@ pub type Outside = logged_only(low: F64, high: F64, unit: Text) | never_logged
 Outside is Shown {
   fn text(self) -> Text {
     match self {
-      :logged_only(low, high, unit) if low == high => "logged only at {low}{unit}"
-      :logged_only(low, high, unit) => "logged only from {low}{unit} to {high}{unit}"
+      :logged_only(low, high, unit) if low == high => "logged only at {written(low, unit)}"
+      :logged_only(low, high, unit) =>
+        "logged only from {written(low, unit)} to {written(high, unit)}"
       :never_logged => "never logged"
     }
   }

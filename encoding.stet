@@ -3,8 +3,15 @@
 
 must only panic explicitly
 
+import ./clock_form
+
 // Both ends are included. The unit is "s" for a duration, and is otherwise unknown.
 pub data Bounds { low: F64, high: F64, unit: Text = "" } where low < high, (high - low).is_finite()
+
+// Writes a number as a refusal, a warning or a tip shows it.
+pub fn written(number: F64, unit: Str) -> Text {
+  if unit == "s" { clock_form.format(number) } else { "{number}{unit}" }
+}
 
 pub type Kind = number(Bounds) | choice(options: List<Text>)
 pub data Field { name: Text, kind: Kind, limits: List<Limit> = [] }
@@ -41,8 +48,10 @@ pub type Reason =
 Refusal is Shown {
   fn text(self) -> Text {
     problem = match @reason {
-      :out_of_bounds(found, Bounds { low, high, unit }) =>
-        "{found}{unit} is outside its bounds, {low}{unit} to {high}{unit}"
+      :out_of_bounds(found, Bounds { low, high, unit }) => {
+        range = "{written(low, unit)} to {written(high, unit)}"
+        "{written(found, unit)} is outside its bounds, {range}"
+      }
       :unreadable(found, expected) => "\"{found}\" isn't {expected}"
       :breaks_rule(rule) => "breaks the rule \"{rule}\""
       :missing => "has no value"

@@ -9,7 +9,7 @@ fn shown<R: Owned + record of Setting>(model: Model<R>, plan: R) -> List<Text> {
 test "a plan gets a tip toward the sweet spot, unless it's there already" {
   model = train(log_of([1, 7, 9, 8, 2]), :curved)
   expect shown(model, Roast { development: 150s })
-    == ["development: from 150s to 110s, for a chance of 85.6%"]
+    == ["development: from 2:30 to 1:50, for a chance of 85.6%"]
   expect shown(model, Roast { development: 110s }).is_empty()
 }
 
@@ -18,7 +18,7 @@ test "a straight model gives no tip for a gain of 0.45, but does for one of 0.50
   expect shown(model, Roast { development: 70s }).is_empty()
   expect shown(model, Roast { development: 61s }).is_empty()
   expect shown(model, Roast { development: 60s })
-    == ["development: from 60s to 150s, for a chance of 59.5%"]
+    == ["development: from 1:00 to 2:30, for a chance of 59.5%"]
 }
 
 test "the largest gain comes first" {
@@ -27,7 +27,7 @@ test "the largest gain comes first" {
   expect model.predict(plan).chance.to_fixed(4) == "0.4297"
   expect shown(model, plan) == [
     "end: from 212 to 206, for a chance of 76.2%",
-    "development: from 130s to 110s, for a chance of 57.6%",
+    "development: from 2:10 to 1:50, for a chance of 57.6%",
   ]
 }
 

@@ -71,3 +71,32 @@ test "only a duration takes clock form" {
   expect complaint("1:50", end: "3:28") == `end: "3:28" isn't a number`
   expect complaint("1:50", end: "912") == "end: 912 is outside its bounds, 150 to 250"
 }
+
+test "a time that's out of bounds is refused in clock form, however it was given" {
+  (given, shown) = each(
+    ("6:01", "6:01"),
+    ("361s", "6:01"),
+    ("75:00", "1:15:00"),
+    ("1:50:00", "1:50:00"),
+    ("6m0.4s", "6:00.4"),
+    ("-5s", "-0:05"),
+  )
+
+  expect complaint(given) == "development: {shown} is outside its bounds, 0:00 to 6:00"
+}
+
+test "so are a warning and a tip" {
+  model = train(the_log(each(Writing.all)), :curved)
+  plan = plan_of(each("2:50", "170s"))
+  expect "{model.predict(plan)}".lines()[1].trim()
+    == "-6.77  development (logged only from 1:10 to 2:30)"
+  expect model.advise(plan).map(tip => (tip.from, tip.to, "{tip}"))
+    == [("2:50", "1:50", "development: from 2:50 to 1:50, for a chance of 85.6%")]
+}
+
+test "so is the only time that was logged" {
+  model = train(read_log<Roast>("{header}45s,208,washed,yes\n45s,208,washed,no"), :curved)
+  plan = plan_of("1:05")
+  expect "{model.predict(plan)}".lines()[1].trim() == "0.00  development (logged only at 0:45)"
+  expect model.advise(plan).is_empty()
+}

@@ -34,7 +34,7 @@ test "a curve goes on falling outside the logs" {
   expect prediction.chance.to_fixed(4) == "0.0068"
   expect "{prediction}" == """
     chance of a pass: 0.7% (the average batch: 85.6%)
-       -6.77  development (logged only from 70s to 150s)
+       -6.77  development (logged only from 1:10 to 2:30)
         0.00  end (logged only at 208)
         0.00  process (never logged)
     """

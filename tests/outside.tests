@@ -28,7 +28,7 @@ test "the chance is still given, and each warning ends its field's line" {
     chance of a pass: 62.2% (the average batch: 54.0%)
         0.00  end (logged only at 208)
         0.00  process (never logged)
-       +0.34  development (logged only from 70s to 150s)
+       +0.34  development (logged only from 1:10 to 2:30)
     """
 }
 
@@ -51,7 +51,7 @@ test "a warning writes numbers as a refusal does" {
 
   expect model.predict(plan).pushes.filter_map(push => push.outside.map(why => "{why}")) == [
     "logged only from 199.9 to 200.1",
-    "logged only from 480.5s to 540s",
+    "logged only from 8:00.5 to 9:00",
     "logged only at 95",
     "logged only from 209 to 210.1",
     "never logged",

@@ -51,7 +51,8 @@ test "any temperature is kept as it is or refused, and never pulled into range" 
 
 test "a refusal says what was wrong" {
   expect complaint("charge", "912.5") == "charge: 912.5 is outside its bounds, 150 to 250"
-  expect complaint("first_crack", "1h") == "first_crack: 3600s is outside its bounds, 240s to 840s"
+  expect complaint("first_crack", "1h")
+    == "first_crack: 1:00:00 is outside its bounds, 4:00 to 14:00"
   expect complaint("charge", "NaN") == `charge: "NaN" isn't a number`
   expect complaint("charge", "1e999") == `charge: "1e999" isn't a number`
   expect complaint("first_crack", "9:75")

@@ -52,10 +52,10 @@ test "so does the one with curves" {
   for tip in model.advise(plan) { out.add("\n{tip}") }
   expect out == """
     chance of a pass: 0.7% (the average batch: 85.6%)
-       -6.77  development (logged only from 70s to 150s)
+       -6.77  development (logged only from 1:10 to 2:30)
         0.00  charge (logged only at 200)
         0.00  process (never logged)
-    development: from 170s to 110s, for a chance of 85.6%
+    development: from 2:50 to 1:50, for a chance of 85.6%
     """
 
   expect roast_model.train(batches).predict(plan).chance.to_fixed(3) == "0.622"
