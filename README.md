@@ -20,12 +20,12 @@ data Roast { charge: Celsius, development: Development, process: Process }
 
 const log = """
   charge,development,process,passed
-  196,1m45s,washed,yes
-  199,1m35s,natural,yes
-  201,1m50s,washed,yes
-  912,1m30s,washed,yes
-  210,1m10s,natural,no
-  214,1m25s,washed,no
+  196,1:45,washed,yes
+  199,1:35,natural,yes
+  201,1:50,washed,yes
+  912,1:30,washed,yes
+  210,1:10,natural,no
+  214,1:25,washed,no
   """
 
 fn main() {
@@ -34,7 +34,7 @@ fn main() {
 
   plan = roast_model.read_roast<Roast>([
     ("charge", "212"),
-    ("development", "1m40s"),
+    ("development", "1:40"),
     ("process", "natural"),
   ])
 
@@ -52,11 +52,16 @@ A push is what a field adds to the log odds of a pass, compared with the average
 -0.7 about halves the odds, and +0.7 about doubles them.
 
 That model is straight. **For a real log, we recommend curves.** Say that you have ten washed
-batches, charged at 200, at each of 70s, 90s, 110s, 130s and 150s, of which 1, 7, 9, 8 and 2 passed:
+batches, charged at 200, at each of 1:10, 1:30, 1:50, 2:10 and 2:30, of which 1, 7, 9, 8 and 2
+passed:
 
 ```stet
 model = roast_model.train(batches, :curved)
-plan = Roast { charge: 204.0, development: 170s, process: :natural }
+plan = roast_model.read_roast<Roast>([
+  ("charge", "204"),
+  ("development", "2:50"),
+  ("process", "natural"),
+])
 
 Console.print("{model.predict(plan)}")
 for tip in model.advise(plan) { Console.print("{tip}") }
@@ -94,7 +99,7 @@ Declare it with `data`. A log is comma-separated, with a column for each field a
 | A field's type | In a log |
 |-|-|
 | `F64`, `Int` or a `Decimal`, with bounds | `201.5`, `95` |
-| `Duration`, with bounds | `9m30s`, `570s` |
+| `Duration`, with bounds | `9:30`, `0:09:30`, `9m30s`, `570s` |
 | A variant whose cases hold nothing | `washed`, `Washed` |
 | `Bool`, as `passed` is | `yes` and `no`, `true` and `false`, or `1` and `0` |
 
@@ -109,6 +114,24 @@ bound inside a function that's given several fields, where the package can't see
 
 A number that varies by less than 0.5% of its size, such as a year, is played down. That keeps a
 fluke in the last digit of a steady setting from deciding a plan, unless the setting is near 0.
+
+## Times
+
+A log or a plan can give a duration in clock form or with units, and one column may mix them. Two
+parts are minutes and seconds, as in `9:30`, `09:30` and `75:00`. Three are hours, minutes and
+seconds, as in `0:09:30`. Each part after the first has two digits, from 00 to 59. A bare `570` is
+refused.
+
+**Two parts never mean hours and minutes.** So a spreadsheet that turns `9:30` into `9:30:00` has
+made it nine and a half hours.
+
+However a duration was given, it's written in clock form in a refusal for being out of bounds, in a
+warning, and in a tip and its `from` and `to`. That's `0:45` or `9:05` under an hour, and `1:15:00`
+from an hour up. A fraction of a second or a minus sign is shown, as in `6:00.4` and `-0:05`, but
+can only be given with units, as in `6m0.4s` and `-5s`.
+
+Stet code has no clock form, so bounds and a `Roast { … }` still need units. The numbers inside a
+`Reason` or an `Outside` are seconds, with the unit `"s"`.
 
 ## Curves
 

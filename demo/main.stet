@@ -51,8 +51,8 @@ fn main() {
   // Values from a form or a sensor go through read_roast, which refuses what a Roast can't hold.
   typed_in = roast_model.read_roast<Roast>([
     ("charge_temperature", "2010"),
-    ("first_crack", "9m10s"),
-    ("development", "1m40s"),
+    ("first_crack", "9:10"),
+    ("development", "1:40"),
     ("end_temperature", "209"),
     ("origin", "Brazil"),
     ("process", "washed"),

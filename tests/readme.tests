@@ -11,12 +11,12 @@ data Roast { charge: Celsius, development: Development, process: Process }
 
 const log = """
   charge,development,process,passed
-  196,1m45s,washed,yes
-  199,1m35s,natural,yes
-  201,1m50s,washed,yes
-  912,1m30s,washed,yes
-  210,1m10s,natural,no
-  214,1m25s,washed,no
+  196,1:45,washed,yes
+  199,1:35,natural,yes
+  201,1:50,washed,yes
+  912,1:30,washed,yes
+  210,1:10,natural,no
+  214,1:25,washed,no
   """
 
 test "the example prints what it shows" {
@@ -24,7 +24,7 @@ test "the example prints what it shows" {
   batches = roast_model.read_log_skipping<Roast>(log, refused => out.add("Skipped {refused}\n"))
   plan = roast_model.read_roast<Roast>([
     ("charge", "212"),
-    ("development", "1m40s"),
+    ("development", "1:40"),
     ("process", "natural"),
   ])
 
@@ -46,7 +46,11 @@ test "so does the one with curves" {
   )
 
   model = roast_model.train(batches, :curved)
-  plan = Roast { charge: 204.0, development: 170s, process: :natural }
+  plan = roast_model.read_roast<Roast>([
+    ("charge", "204"),
+    ("development", "2:50"),
+    ("process", "natural"),
+  ])
 
   var out = "{model.predict(plan)}"
   for tip in model.advise(plan) { out.add("\n{tip}") }
