@@ -199,6 +199,8 @@ For any fields and bounds:
 - Every predicted chance is strictly between 0 and 1, and each field gets one finite push, which
   comes from its own columns. The chance is worked out from the baseline plus the sum of the pushes,
   and from nothing else.
+- The reader of clock form accepts a text exactly when it's in that form and isn't too long a time
+  for a `Duration`, and gives the hours, minutes and seconds that it shows.
 
 The calls that take your record are proved for this package's own sample records, and not for yours.
 Between them, those have every type in the table above. By the bounds that the package found:
@@ -229,6 +231,8 @@ accepted exactly when both are given once and are within their declared bounds.
 - Tests show that good roasts of other records, and good logs, are accepted. They also cover reading
   a choice, taking each field from its own column of a log, refusing a log's number by its field's
   name, and that your `report` gets each refused line with its number.
+- Tests show that a duration's cell may be in either form, and that rewriting a log or a plan from
+  one to the other changes no chance, push, warning, tip or refusal. Writing a time is tested too.
 - The proofs count a log's rows, and not its lines. That lines which ditto marks have joined are
   refused, and the others kept with their own verdicts, is tested.
 - Your record's own `where` is checked on every roast that's read, which covers open ends, steps,

@@ -4,6 +4,12 @@ must only panic explicitly
 
 // Returns none if the text isn't in clock form, or is too long a time for a Duration.
 pub fn parse(text: Str) -> Duration? {
+  claim if result is some(time) {
+    seconds_in(text) is some(n) and time.micros() == n * 1_000_000
+  }
+
+  claim if seconds_in(text) is some(n) and n * 1_000_000 <= 1 << 60 { result is not none }
+
   (first, rest) = text.cut(':')
   (second, third) = (try rest).cut(':')
 
@@ -16,6 +22,26 @@ pub fn parse(text: Str) -> Duration? {
 fn later_part(part: Str) -> Int? {
   number = try part.parse_digits(10)
   if part.size == 2 and number < 60 { number } else { none }
+}
+
+// The seconds that a text in clock form stands for. Unlike `parse`, this works from the end.
+spec fn seconds_in(text: [u8]) -> Int? {
+  seconds = try last_part(text)
+  front = text[..text.size - 3]
+  if front.parse_digits(10) is some(minutes) { return minutes * 60 + seconds }
+
+  minutes = try last_part(front)
+  hours = try front[..front.size - 3].parse_digits(10)
+  hours * 3600 + minutes * 60 + seconds
+}
+
+spec fn last_part(text: [u8]) -> Int? {
+  [.., ':', tens, ones] = text else return none
+  if tens is '0'..='5' and ones is '0'..='9' {
+    10 * Int(tens - '0') + Int(ones - '0')
+  } else {
+    none
+  }
 }
 
 // Writes a count of seconds. A sign or a fraction is kept, as in -0:05 and 6:00.4, or a time that's
