@@ -25,7 +25,9 @@ fn learn(shape: roast_model.Shape, chance_at: fn(F64) -> F64) -> roast_model.Mod
   for at in 0..batch_count {
     charge = 180.0 + 40.0 * F64(at) / F64(batch_count)
     origin = if at == 0 { Origin.kenya } else { Origin.all[at * 3 / batch_count] }
-    log.add("{charge},{480 + rng.below(120)}s,{60 + rng.below(60)}s,{205 + rng.below(10)},")
+    crack = 480 + rng.below(120)
+    log.add("{charge},{crack / 60}:{(crack % 60).zero_pad(2)},")
+    log.add("{60 + rng.below(60)}s,{205 + rng.below(10)},")
     log.add("{origin},{Process.all[rng.below(3)]},{rng.float() < chance_at(charge)}\n")
   }
 
