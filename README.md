@@ -187,7 +187,8 @@ pass for a note if one of them also lacks a cell.
 
 ## What's proved
 
-Each of these is about calls that return or fail. That the package never panics isn't proved.
+Each rule is about calls that return or fail. That the package never panics isn't proved. Nor is
+any text that it writes, so a printed prediction, refusal, warning or tip is only tested.
 
 For any fields and bounds:
 - A number's column is `(number - low) / (high - low)`, which is from 0 to 1. Its lower bound gives
@@ -196,33 +197,35 @@ For any fields and bounds:
   field's columns in turn, and nothing else.
 - The bounds check refuses a number exactly when it's outside its field's bounds, and the refusal
   names that field.
-- Every predicted chance is strictly between 0 and 1, and each field gets one finite push, which
-  comes from its own columns. The chance is worked out from the baseline plus the sum of the pushes,
-  and from nothing else.
-- The reader of clock form accepts a text exactly when it's in that form and isn't too long a time
-  for a `Duration`, and gives the hours, minutes and seconds that it shows.
+- Every predicted chance is strictly between 0 and 1. It's worked out from the baseline plus the
+  pushes, and from nothing else. Each field gets one finite push, from its own columns.
+- The reader of clock form accepts just the texts in that form that fit in a `Duration`, and gives
+  the time that each one shows.
 
-The calls that take your record are proved for this package's own sample records, and not for yours.
-Between them, those have every type in the table above. By the bounds that the package found:
-- `encode` returns that row, and `predict` such a prediction, from the plan's own columns.
-- If `read_roast` accepts a roast, each field was given once under its exact name, and each number
-  is the one that was given and is within its bounds. A number that's out of bounds is refused by
-  its field's name, unless an earlier field is refused first. One that's given once and is within
-  them can only be blamed for breaking a rule. All of this compares numbers as floats, after a
-  duration is rounded down to a microsecond.
-- If a log is read, each row after the header is read once, and is either kept or handed on to be
-  reported. `read_log` returns as many batches as there are rows.
-- `train` fails exactly when one of the outcomes is missing. Otherwise it encodes every batch, and
-  each one reaches the fit with its own outcome.
-- A tip names a number, and differs from the plan only in that one, by taking a value that's in the
-  batches. It raises that push by at least 0.5, and its prediction is the one that `predict` gives
-  its roast. That a tip is given when it should be, and is the best one, is only tested.
-- A field gets a warning exactly when it's below or above all of its logged numbers, compared as
-  floats, or is an option that never occurred. The ends and words that it shows are tested.
+The next rules are proved for this package's sample records, which have every type of field, and
+not for your record. They trust the package to have found the right bounds, and they compare numbers
+as floats.
+- `encode` and `predict` follow the rules above, using the roast that you give them.
+- `read_roast` only accepts a roast if each field is given once, under its exact name. Each number
+  is then within its bounds, and is the one that was given. For a duration, that last part is only
+  tested.
+- `read_roast` refuses a number that's out of bounds by its field's name, unless an earlier field is
+  refused first. A number that's given once and is within its bounds is only refused for breaking
+  another of your rules.
+- When a log is read, each row after the header either becomes one batch or is refused. That the
+  batch has its row's settings and verdict is only tested.
+- `train` fails exactly when no batch passed or none failed. Otherwise every batch goes into the
+  fit, with its own verdict. That the fit is a good one is only tested.
+- A tip's `roast` differs from the plan only in the number that it names, which takes a logged
+  value. That raises the number's push by at least 0.5, and the tip's prediction is the one that
+  `predict` gives that roast. That a tip is given when it should be, is the best one, and has the
+  right `from` and `to`, is only tested.
+- A field's `outside` is set exactly when its number is below or above all the logged ones, or its
+  option never occurred. The range that it gives is only tested.
 
-proved.stet also covers finding the bounds, for two records. One has every type of field, and its
-columns are those that its declared bounds and options give. The other has two temperatures, and is
-accepted exactly when both are given once and are within their declared bounds.
+Finding the bounds is proved for two sample records, in proved.stet. One has every type of field,
+and is encoded by just the bounds and options that it declares. The other has two temperatures, and
+is accepted exactly when both are given once and are within their declared bounds.
 
 ## What's only tested, or checked at run time
 
@@ -231,8 +234,8 @@ accepted exactly when both are given once and are within their declared bounds.
 - Tests show that good roasts of other records, and good logs, are accepted. They also cover reading
   a choice, taking each field from its own column of a log, refusing a log's number by its field's
   name, and that your `report` gets each refused line with its number.
-- Tests show that a duration's cell may be in either form, and that rewriting a log or a plan from
-  one to the other changes no chance, push, warning, tip or refusal. Writing a time is tested too.
+- Tests show that a duration's cell gives the right time in either form, and that rewriting a log or
+  a plan from one to the other changes no chance, push, warning, tip or refusal.
 - The proofs count a log's rows, and not its lines. That lines which ditto marks have joined are
   refused, and the others kept with their own verdicts, is tested.
 - Your record's own `where` is checked on every roast that's read, which covers open ends, steps,
