@@ -42,3 +42,64 @@ is with curves. "The log" is README.md's, with ten batches at each of 1:10, 1:30
    warning, since 0.1 was logged.
 6. **A tip's time can't always be typed back in** (NOTES.md's open question). A logged `110.5s`
    gives a tip to `1:50.5`, and a time written that way is refused as input.
+
+## 2027-01-07, second review, of d79530e
+
+**Two bugs were found.** Both need a record whose `where` is a block that names a value. Neither
+lets a bad roast in. Both examples use `type Time = Duration where 0s <= it <= 20m`.
+
+### Bugs
+1. **A bound in a block is passed over in silence, and its refusal doesn't name the field.**
+   ```stet
+   data Roast { crack: Time, drop: Time } where {
+     development = drop - crack
+     crack >= 5m and development <= 4m
+   }
+   ```
+   - Right: the build stops at `crack`, as it does if the two sides of the `and` are swapped, or
+     for `where crack >= 5m and drop - crack <= 4m`. README.md and NOTES.md's rule 3 say so. If it
+     did build, SPEC.md would have `crack` scaled from 5:00, and named in the refusal.
+   - Seen: it builds. A crack of `5:00` with a drop of `7:00` is encoded as `[0.25, 0.35]`, though
+     that crack is on its lower bound and should give 0. A crack of `0:30` with a drop of `2:00`, in
+     a plan or a log, is refused as `Roast: breaks the rule "{ …`, with the whole block quoted.
+2. **A rule about two fields is taken for a bound, and stops the build.**
+   ```stet
+   data Roast { crack: Time, drop: Time } where {
+     development = drop - crack
+     1m <= development <= drop / 4
+   }
+   ```
+   - Right: it builds and enforces the rule, as `where 1m <= drop - crack <= drop / 4` does. Each
+     comparison is about both fields, and NOTES.md says that such a condition "is never taken for a
+     bound".
+   - Seen: the build stops with ``refused: `drop` may be bounded by …``, and asks for a range with
+     its ends written out, which this rule can't be. `0s <= development <= crack / 3` does the same.
+
+### What was tried
+These are places where the first review didn't look, through callers that aren't committed.
+- A separate project that adds the package as README.md says. Its example runs, proves and releases,
+  and `stet prove deps` passes. A caller that's built for Python gives README.md's curved answer.
+- About 50 more records, with distinct, generic, boxed and table types, rules with messages,
+  comments inside a condition, closures and blocks.
+- 1,500 sets of batches, each written twice with shuffled rows and columns, quotes, empty lines,
+  notes of several lines, bad cells and seven ways to write a time. Every bad line was reported with
+  its own number and field, and the counts of batches and passes were right. A second record had
+  other types, wider bounds, and its fields and options in another order. Chances and pushes agreed
+  to 1e-11, with the same warnings and tips, and tied tips in each record's own order.
+- A record with 40 related numbers and 300 options. Reading, both trainings and advice took under a
+  second for 2,000 batches, and 12 seconds for 50,000.
+
+### More gaps for the owner to decide
+The worst is first. Training is with curves.
+
+1. **Times that add up get no tip, or tips that can't be roasted.** Take README.md's log with a
+   `crack` of 9:00, and a `drop` that's crack plus development. A plan with a development of 2:30
+   gets 22.7%, where 1:50 gets 87.3%. If the record says `drop == crack + development`, there's no
+   tip, and never can be, since a tip changes one number. If it doesn't, there are two tips of
+   58.7%, and each is a roast whose times don't add up.
+2. **A log that's cut short in its last cell can give a wrong time, with no report.** Under
+   `passed,development`, a last line of `yes,1m50s` that's cut to `yes,1m` is read as 1:00. A last
+   line needn't end in a line break, so the package can't tell.
+3. **Under very wide bounds, rounding does choose between tied tips,** though NOTES.md says that it
+   doesn't. With ten batches at each of 200, 203, 206 and 209, of which 1, 9, 9 and 1 passed, a plan
+   of 209 gets a tip to 203 under bounds of 150 to 250, and to 206 under -1e9 to 1e9. Both are 83.6%.
