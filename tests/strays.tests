@@ -1,0 +1,88 @@
+// What a prediction says of logged values that are far from all the usual ones.
+
+import roast_model { Batch, Setting, Shape, train }
+import ./tasting { ten_of }
+
+data Timed { development: Duration } where 0s <= development <= 6m
+data Burner { gas: F64 } where 0.0 <= gas <= 100.0
+
+// README.md's log, with a passed batch at each of these times too.
+fn log_with(added: [Duration]) -> List<Batch<Timed>> {
+  usual = [(70s, 1), (90s, 7), (110s, 9), (130s, 8), (150s, 2)].flat_map(
+    ((development, passes)) => ten_of(Timed { development }, passes)
+  )
+
+  usual + added.map(development => Batch { roast: Timed { development }, passed: true })
+}
+
+// Each group is a setting, how many batches had it, and how many of those passed.
+fn burner_log(groups: [(F64, Int, Int)]) -> List<Batch<Burner>> {
+  groups.flat_map(((gas, count, passes)) => {
+    List.filled_by(count, at => Batch { roast: Burner { gas }, passed: at < passes })
+  })
+}
+
+// Returns what's shown after the chance and the pushes, with either training.
+fn last_lines<R: Owned + record of Setting>(batches: [Batch<R>], plan: R) -> Text {
+  prediction = train(batches, each(Shape.all)).predict(plan)
+  "{prediction}".lines()[1 + prediction.pushes.size..].join("\n")
+}
+
+test "a stray that hides the sweet spot is still learned from, and I'm told of it" {
+  model = train(log_with([6m]), :curved)
+  plan = Timed { development: 170s }
+  expect model.advise(plan).is_empty()
+  expect "{model.predict(plan)}" == """
+    chance of a pass: 66.1% (the average batch: 55.7%)
+       +0.44  development
+    check the logs: development has a stray 6:00 (usually 1:10 to 2:30)
+    """
+}
+
+test "every plan is told, unless there's no stray" {
+  plan = Timed { development: each(0s, 110s, 170s, 6m) }
+  expect last_lines(log_with([6m]), plan)
+    == "check the logs: development has a stray 6:00 (usually 1:10 to 2:30)"
+  expect last_lines(log_with([]), plan) == ""
+}
+
+test "a stray is beyond the usual range by more than its width" {
+  plan = Timed { development: 170s }
+  expect last_lines(log_with([230s]), plan) == ""
+  expect last_lines(log_with([231s]), plan)
+    == "check the logs: development has a stray 3:51 (usually 1:10 to 2:30)"
+}
+
+test "only the farthest is named, and more than a twentieth of the batches are usual" {
+  plan = Timed { development: 170s }
+  expect last_lines(log_with([5m, 6m]), plan)
+    == "check the logs: development has a stray 6:00 (usually 1:10 to 2:30)"
+  expect last_lines(log_with([5m, 5m, 6m]), plan) == ""
+}
+
+test "any other value of a steady setting is a stray, from twenty batches up" {
+  (log, plan) = (burner_log([(0.0, 59, 40), (0.1, 1, 0)]), Burner { gas: 0.1 })
+  expect train(log, :curved).predict(plan).chance.to_fixed(3) == "0.058"
+  expect last_lines(log, plan) == "check the logs: gas has a stray 0.1 (usually 0)"
+  expect last_lines(burner_log([(0.0, 18, 12), (0.1, 1, 0)]), plan) == ""
+  expect last_lines(burner_log([(0.0, 19, 12), (0.1, 1, 0)]), plan)
+    == "check the logs: gas has a stray 0.1 (usually 0)"
+}
+
+test "of two that are equally far, the lower is named" {
+  expect last_lines(burner_log([(5.0, 38, 19), (8.0, 1, 0), (2.0, 1, 0)]), Burner { gas: 5.0 })
+    == "check the logs: gas has a stray 2 (usually 5)"
+}
+
+test "distances are those of the numbers as they're written, and not of their floats" {
+  // As floats, 0.4 - 0.3 is more than 0.3 - 0.2.
+  plan = Burner { gas: 0.3 }
+  expect last_lines(burner_log([(0.2, 10, 5), (0.3, 10, 5), (0.4, 1, 0)]), plan) == ""
+  expect last_lines(burner_log([(0.3, 38, 19), (0.2, 1, 0), (0.4, 1, 0)]), plan)
+    == "check the logs: gas has a stray 0.2 (usually 0.3)"
+
+  // Nor is a distance ever too small to count.
+  (usual, odd) = each((0.3, 0.30000000000000004), (0.0, 5e-324))
+  expect last_lines(burner_log([(usual, 19, 9), (odd, 1, 0)]), plan)
+    == "check the logs: gas has a stray {odd} (usually {usual})"
+}
