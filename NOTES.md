@@ -24,6 +24,8 @@
 9. Apart from rounding, no value of a number gets a lower push than both a smaller and a larger one.
 10. A time means the same in clock form as with units. Rewriting a log or a plan from one to the
     other changes no chance, push, warning or tip.
+11. I'm told of a number's stray exactly when it has one, and no value is dropped or changed for
+    being one.
 
 All of these hold with either training.
 
@@ -38,7 +40,7 @@ All of these hold with either training.
   standard deviation in the logs, 0.5% of its mean there without the sign, and a billionth of its
   range.
 - A setting that's steady at 0 has no shield from a fluke, since 0.5% of its mean is next to
-  nothing. There's only the warning that a plan is outside the logs.
+  nothing. There's only the warning that a plan is outside the logs, and the line about a stray.
 - With curves, a number's push is a·z + b·z², where z is its distance from its logged mean, divided
   by that measure. The bend, b, is penalized like any other weight. It's never above 0, and is 0 for
   a number with fewer than three different values in the logs. Training finds the best fit that
@@ -54,6 +56,9 @@ All of these hold with either training.
   that's more. So rounding doesn't choose a tip, or its place.
 - Logged numbers are compared as floats, which is how they're learned from. So two that differ only
   beyond a float's 15 to 17 digits count as one value. A tip still takes a logged value exactly.
+- A stray's distance and a range's width are worked out exactly, from the numbers as they're
+  written. So 0.4 is no stray beside a usual range of 0.2 to 0.3.
+- A tip's prediction has the strays too, but the tip's own line doesn't show them.
 - A field that never varied in the logs has no push, even if it was always 0. An option that never
   occurred counts as the plain average of those that did.
 - A chance stays at least 2^-53 from 0 and from 1. Beyond 0.1% and 99.9%, it's shown as "under 0.1%"

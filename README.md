@@ -4,8 +4,8 @@ A Stet package that learns from a roastery's logs which roasts pass the cupping 
 a record with bounds on its numbers. The package scales each number by those bounds, gives each
 option of a choice its own column, and fits a logistic regression. It then gives the chance that a
 planned roast passes, and how far each field pushed it. It can find a setting's sweet spot, warns
-of a plan that's outside the logs, and tells you what to change. A value that's out of bounds is
-refused, with its field named.
+of a plan that's outside the logs and of a stray batch in them, and tells you what to change. A
+value that's out of bounds is refused, with its field named.
 
 Add it to a program with `stet add PATH_TO_THIS_FOLDER local/roast_model`.
 
@@ -85,7 +85,7 @@ roastery's fields and a made-up log. Run it with `stet run demo/main.stet`.
 | `read_log_skipping<R>(csv, report)` | Reports each refused line, and goes on without it. |
 | `train(batches, :curved)` | Returns a `Model<R>` with curves. It fails unless some batches passed and some failed. |
 | `train(batches)` | Does the same with straight lines. |
-| `model.predict(plan)` | Returns a `Prediction { chance, baseline, pushes }`, with a `Push { field, log_odds, outside }` for each field. |
+| `model.predict(plan)` | Returns a `Prediction { chance, baseline, pushes, strays }`, with a `Push { field, log_odds, outside }` for each field. |
 | `model.advise(plan)` | Returns a list of `Tip { field, from, to, gain, roast, prediction }`, which may be empty. |
 | `encode(roast)`, `column_names<R>()` | Return a roast's columns, and their names. |
 
@@ -131,7 +131,7 @@ from an hour up. A fraction of a second or a minus sign is shown, as in `6:00.4`
 can only be given with units, as in `6m0.4s` and `-5s`.
 
 Stet code has no clock form, so bounds and a `Roast { … }` still need units. The numbers inside a
-`Reason` or an `Outside` are seconds, with the unit `"s"`.
+`Reason`, an `Outside` or a `Stray` are seconds, with the unit `"s"`.
 
 ## Curves
 
@@ -153,6 +153,28 @@ none. It's shown at the end of the field's line, as above, with either training.
 
 Each field is judged alone, by its two ends. So there's no warning for a gap between logged values,
 or for a mix of settings that you've never tried together.
+
+## Strays
+
+**One mistyped batch can hide a sweet spot.** On the log of fifty batches above, a plan of 2:50 gets
+0.7%, a warning and a tip. Add one passed batch at `6:00`, and it gets 66.1%, with neither. The
+package can't know that it's a slip, so it still learns from it, and tells you:
+
+```
+check the logs: development has a stray 6:00 (usually 1:10 to 2:30)
+```
+A number's usual range is what's left of its logged values after dropping a twentieth, rounded down,
+from each end. A value is a stray if it's beyond that range by more than the range's width. So if a
+setting is steady, any other value is one.
+
+With either training, every shown prediction ends with such a line for each number that has a stray,
+in the record's order. It names the one that's farthest beyond the range, and the lower on a tie.
+The prediction's `strays` has a `Stray { field, value, low, high, unit }` for each line.
+
+These can go unnoticed:
+- a nearer slip, such as `3:50` in that log
+- strays in more than a twentieth of the batches, which stretch the usual range
+- any slip in a log of under twenty batches, where nothing is dropped
 
 ## Advice
 
@@ -247,6 +269,8 @@ is accepted exactly when both are given once and are within their declared bound
   lower push than both a smaller and a larger one, apart from rounding, is tested.
 - Your record's `where` is checked on every roast that's considered for a tip. Which tips are given,
   and their order, are tested against a plain version on generated logs.
+- That you're told of a number's stray exactly when it has one, and which one is named, is tested
+  against a plain version on generated logs.
 - Tests show that wider bounds change no chance and no push, apart from rounding, until they're a
   billion times as wide as both the number's standard deviation and 0.5% of its mean. They also show
   that a field which never varied has no push.

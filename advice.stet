@@ -116,7 +116,7 @@ fn Model.borrowing<R: Owned + record of Setting>(self, plan: R, at: Size, batch:
 // Returns the positions of the numbers from the lowest to the highest, without a twentieth at each
 // end. That keeps one odd batch from becoming a recipe.
 fn usual_batches(numbers: [F64]) -> List<Size> {
-  odd = numbers.size / 20
+  odd = unusual_at_each_end(numbers.size)
   order = List.filled_by(numbers.size, at => (numbers[at], at)).sorted_by(pair => pair.0)
   order[odd..order.size - odd].map(pair => pair.1)
 }

@@ -8,6 +8,7 @@ import ./coverage { Coverage, coverage_of }
 import ./encoding
 import ./regression { Example }
 import ./scoring { Scorer }
+import ./strays { farthest_stray, unusual_at_each_end }
 
 pub type Refusal = encoding.Refusal
 pub type Reason = encoding.Reason
@@ -15,6 +16,7 @@ pub type Bounds = encoding.Bounds
 pub type Prediction = scoring.Prediction
 pub type Push = scoring.Push
 pub type Outside = coverage.Outside
+pub type Stray = strays.Stray
 
 // A logged batch: how it was roasted, and whether the cupping panel passed it.
 pub data Batch<R> { roast: R, passed: Bool }
@@ -28,6 +30,7 @@ pub type Shape = straight | curved
 pub type Model<R: record of Setting> {
   scorer: Scorer,
   coverages: List<Coverage>,
+  strays: List<Stray>,
   logged: Each<R, List>,
 }
 
@@ -79,7 +82,18 @@ pub fn train<R: record of Setting>(batches: [Batch<R>], shape: Shape = :straight
   }
 
   examples = batches.map(batch => Example { columns: encode(batch.roast), passed: batch.passed })
-  Model { scorer: Scorer.learn(fields_of<R>, examples, curved), coverages, logged }
+  scorer = Scorer.learn(fields_of<R>, examples, curved)
+  Model { scorer, coverages, strays: strays_in(batches), logged }
+}
+
+fn strays_in<R: record of Setting>(batches: [Batch<R>]) -> List<Stray> {
+  var found = List<Stray>()
+  for part<F> in R {
+    values = batches.map(batch => batch.roast[part].value())
+    if farthest_stray(fields_of<R>[part.index], values) is some(stray) { found.push(stray) }
+  }
+
+  found
 }
 
 spec fn Model.keeps<R: record of Setting>(self, batches: [Batch<R>]) -> Bool {
@@ -94,8 +108,8 @@ spec fn Model.keeps<R: record of Setting>(self, batches: [Batch<R>]) -> Bool {
   true
 }
 
-// Returns the chance that a planned roast passes, how far each field pushed it, and which fields
-// are outside the logs.
+// Returns the chance that a planned roast passes, how far each field pushed it, which fields are
+// outside the logs, and the logs' strays.
 pub fn Model.predict<R: record of Setting>(self, plan: R) -> Prediction {
   claim 0.0 < result.chance < 1.0
   claim result.adds_up()
@@ -114,9 +128,12 @@ pub fn Model.predict<R: record of Setting>(self, plan: R) -> Prediction {
     identical(push.outside, @coverages[at].outside(values_of(plan)[at]))
   }
 
+  // Every plan is told of all the strays that training found.
+  claim identical(result.strays, @strays)
+
   values = values_of(plan)
   outside = List.filled_by(values.size, at => @coverages[at].outside(values[at]))
-  @scorer.predict(fields_of<R>, encoding.encode(fields_of<R>, values), outside)
+  @scorer.predict(fields_of<R>, encoding.encode(fields_of<R>, values), outside, @strays)
 }
 
 // Makes a roast from pairs of a field's name and its value as text, such as a form or a sensor

@@ -3,6 +3,7 @@
 import ./coverage { Outside }
 import ./encoding { Bounds, Field }
 import ./regression { Example, chance_of }
+import ./strays { Stray }
 
 // The penalty keeps a fit far inside this range, even once it's divided by the least spread. It's
 // here to show that no score can be NaN.
@@ -24,10 +25,12 @@ pub type Scorer { pub readonly baseline: Weight, terms: List<List<Term>> }
 pub data Push { field: Text, log_odds: F64, outside: Outside? = none }
 
 // The pushes are in the order of the record's fields. With `baseline`, the log odds of the average
-// logged batch, they add up to the log odds of `chance`.
-pub data Prediction { chance: F64, baseline: F64, pushes: List<Push> } where baseline.is_finite()
+// logged batch, they add up to the log odds of `chance`. `strays` has one for each number whose
+// logs have any, in the same order, whatever the plan is.
+pub data Prediction { chance: F64, baseline: F64, pushes: List<Push>, strays: List<Stray> = [] }
+  where baseline.is_finite()
 
-// Lists the pushes from the most harmful to the most helpful.
+// Lists the pushes from the most harmful to the most helpful, and then the strays.
 Prediction is Shown {
   fn text(self) -> Text {
     var out =
@@ -37,6 +40,7 @@ Prediction is Shown {
       if push.outside is some(outside) { out.add(" ({outside})") }
     }
 
+    for stray in @strays { out.add("\n{stray}") }
     out
   }
 }
@@ -117,12 +121,13 @@ pub fn Scorer.learn(fields: [Field], take examples: List<Example>, curved: [Size
 }
 
 // `columns` has a list for each field, as `encoding.encode` returns them. `outside` has each
-// field's warning, which is only passed on.
+// field's warning. That and `strays` are only passed on.
 pub fn Scorer.predict(
   self,
   fields: [Field],
   columns: [List<F64>],
   outside: [Outside?],
+  strays: [Stray],
 ) -> Prediction {
   require fields.size == @terms.size, columns.size == @terms.size, outside.size == @terms.size
   require every own in columns {
@@ -137,6 +142,7 @@ pub fn Scorer.predict(
   }
 
   claim every at, push in result.pushes { identical(push.outside, outside[at]) }
+  claim identical(result.strays, strays)
 
   // A field's push comes from its own columns and terms, and no others.
   claim every at, push in result.pushes { push.log_odds == @push_for(at, columns[at]) }
@@ -152,7 +158,7 @@ pub fn Scorer.predict(
     total += push
   }
 
-  Prediction { chance: chance_of(@baseline + total), baseline: @baseline, pushes }
+  Prediction { chance: chance_of(@baseline + total), baseline: @baseline, pushes, strays }
 }
 
 // Returns the push that `predict` would give one field, whatever the others are.

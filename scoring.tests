@@ -34,7 +34,7 @@ fn predict_within(
   })
 
   Scorer.learn(fields, examples, curved)
-    .predict(fields, encoding.encode(fields, [:number(plan)]), [none])
+    .predict(fields, encoding.encode(fields, [:number(plan)]), [none], [])
 }
 
 type Offset = Int where -9 <= it <= 9

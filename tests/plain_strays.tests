@@ -54,15 +54,17 @@ fn expect_plain_lines(rows: [[Steps; 4]]) -> Size {
   }
 
   batches = batches_of(rows)
-  model = train(batches, each(Shape.all))
-  plan = batches[0].roast
-  for prediction in [model.predict(plan)].list() + model.advise(plan).map(tip => tip.prediction) {
-    expect "{prediction}".lines()[6..].join("\n") == expected.join("\n")
-  }
+  for shape in Shape.all {
+    model = train(batches, shape)
+    plan = batches[0].roast
+    for prediction in [model.predict(plan)].list() + model.advise(plan).map(tip => tip.prediction) {
+      expect "{prediction}".lines()[6..].join("\n") == expected.join("\n")
+    }
 
-  // A stray still counts as logged.
-  for batch in batches {
-    expect model.predict(batch.roast).pushes.all(push => push.outside is none)
+    // A stray still counts as logged.
+    for batch in batches {
+      expect model.predict(batch.roast).pushes.all(push => push.outside is none)
+    }
   }
 
   expected.size

@@ -1,6 +1,6 @@
 // What a prediction says of logged values that are far from all the usual ones.
 
-import roast_model { Batch, Setting, Shape, train }
+import roast_model { Batch, Setting, Shape, Stray, train }
 import ./tasting { ten_of }
 
 data Timed { development: Duration } where 0s <= development <= 6m
@@ -37,6 +37,11 @@ test "a stray that hides the sweet spot is still learned from, and I'm told of i
        +0.44  development
     check the logs: development has a stray 6:00 (usually 1:10 to 2:30)
     """
+}
+
+test "my program gets the field, the stray and the range" {
+  expect train(log_with([6m])).predict(Timed { development: 110s }).strays
+    == [Stray { field: "development", value: 360.0, low: 70.0, high: 150.0, unit: "s" }]
 }
 
 test "every plan is told, unless there's no stray" {
