@@ -1,7 +1,7 @@
 // Times in clock form, in plans and logs and in what's said about them.
 
 import roast_model { Batch, encode, read_log, read_log_skipping, read_roast, train }
-import ./tasting { Roast, log_of }
+import ./tasting { Roast, log_of, ten_of }
 
 const header = "development,end,process,passed\n"
 
@@ -79,7 +79,10 @@ test "a time that's out of bounds is refused in clock form, however it was given
     ("75:00", "1:15:00"),
     ("1:50:00", "1:50:00"),
     ("6m0.4s", "6:00.4"),
+    ("6:00.4", "6:00.4"),
     ("-5s", "-0:05"),
+    ("-1:30", "-1:30"),
+    ("-90s", "-1:30"),
   )
 
   expect complaint(given) == "development: {shown} is outside its bounds, 0:00 to 6:00"
@@ -99,4 +102,26 @@ test "so is the only time that was logged" {
   plan = plan_of("1:05")
   expect "{model.predict(plan)}".lines()[1].trim() == "0.00  development (logged only at 0:45)"
   expect model.advise(plan).is_empty()
+}
+
+test "a tip's time can be typed into a plan" {
+  log = [("1:10.1", 1), ("1:30", 7), ("1:49.6", 9), ("2:10", 8), ("2:30", 2)].flat_map(
+    ((time, passes)) => ten_of(plan_of(time), passes)
+  )
+
+  tips = train(log, :curved).advise(plan_of("2:50"))
+  expect tips.map(tip => "{tip}") == ["development: from 2:50 to 1:49.6, for a chance of 85.6%"]
+  expect plan_of(each("1:49.6", "0:01:49.60", "1:49.6000009", "109.6s")) == tips[0].roast
+}
+
+data Early { development: Duration } where -1m <= development <= 6m
+
+test "a minus sign covers the whole time" {
+  (clock, units, development) = each(("-0:30", "-30s", -30s), ("-0:00.4", "-0.4s", -400ms))
+  expect read_roast<Early>([("development", each(clock, units))]) == Early { development }
+}
+
+test "a point or a sign anywhere else is refused" {
+  time = each("1:50.", "1:5.5", "1:60.0", "1.5:30", "1:-30", "--0:30", "+1:50")
+  expect complaint(time) == "development: \"{time}\" isn't a duration, such as 9:30 or 9m30s"
 }
