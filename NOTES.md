@@ -1,11 +1,7 @@
 # Notes
 
 ## Open questions
-1. Should clock form be read with a fraction of a second, or a minus sign? A time that's given with
-   units can have either, and hiding them would give `6:00 is outside its bounds, 0:00 to 6:00`. So
-   they're shown, as in `6:00.4` and `-0:05`. But the ticket's clock form has only digits, so those
-   two texts are refused as input, even if they came from a tip. Write `6m0.4s` and `-5s`, or use
-   the tip's roast.
+None.
 
 ## What must always hold
 1. Every scaled number lies between 0 and 1.
@@ -26,6 +22,7 @@
     other changes no chance, push, warning or tip.
 11. I'm told of a number's stray exactly when it has one, and no value is dropped or changed for
     being one.
+12. Any time under a year that the package writes reads back as the same time.
 
 All of these hold with either training.
 
@@ -74,6 +71,8 @@ All of these hold with either training.
 - A duration is read with units or in clock form, and no other type takes clock form. Two parts are
   always minutes and seconds, and three are hours, minutes and seconds. The first part has one digit
   or more, and each later one has two, from 00 to 59. A bare number is refused, apart from `0`.
+- In either form, a duration's digits beyond the ninth place are dropped before it's rounded down.
+  So `-0:00.0000001` is a microsecond below 0, and `-0:00.0000000001` is 0.
 - A duration is written in clock form in a refusal for being out of bounds, a warning and a tip,
   including its `from` and `to`. It has two parts under an hour and three from an hour up, with no
   extra zero in front. A broken rule is quoted as declared, and an unreadable cell as typed.

@@ -120,15 +120,16 @@ fluke in the last digit of a steady setting from deciding a plan, unless the set
 A log or a plan can give a duration in clock form or with units, and one column may mix them. Two
 parts are minutes and seconds, as in `9:30`, `09:30` and `75:00`. Three are hours, minutes and
 seconds, as in `0:09:30`. Each part after the first has two digits, from 00 to 59. A bare `570` is
-refused.
+refused. The last part may end in a point and one digit or more, as in `1:49.6`, and one minus sign
+in front covers the whole time, as in `-0:30`. Either form is rounded down to a microsecond.
 
 **Two parts never mean hours and minutes.** So a spreadsheet that turns `9:30` into `9:30:00` has
 made it nine and a half hours.
 
 However a duration was given, it's written in clock form in a refusal for being out of bounds, in a
 warning, and in a tip and its `from` and `to`. That's `0:45` or `9:05` under an hour, and `1:15:00`
-from an hour up. A fraction of a second or a minus sign is shown, as in `6:00.4` and `-0:05`, but
-can only be given with units, as in `6m0.4s` and `-5s`.
+from an hour up. A fraction of a second or a minus sign is shown, as in `6:00.4` and `-0:05`. Any
+time under a year that's written can be typed back in, and is the same time.
 
 Stet code has no clock form, so bounds and a `Roast { … }` still need units. The numbers inside a
 `Reason`, an `Outside` or a `Stray` are seconds, with the unit `"s"`.
@@ -222,7 +223,7 @@ For any fields and bounds:
 - Every predicted chance is strictly between 0 and 1. It's worked out from the baseline plus the
   pushes, and from nothing else. Each field gets one finite push, from its own columns.
 - The reader of clock form accepts just the texts in that form that fit in a `Duration`, and gives
-  the time that each one shows.
+  the time that each one shows, cut to nine places and then rounded down to a microsecond.
 
 The next rules are proved for this package's sample records, which have every type of field, and
 not for your record. They trust the package to have found the right bounds, and they compare numbers
@@ -257,7 +258,8 @@ is accepted exactly when both are given once and are within their declared bound
   a choice, taking each field from its own column of a log, refusing a log's number by its field's
   name, and that your `report` gets each refused line with its number.
 - Tests show that a duration's cell gives the right time in either form, and that rewriting a log or
-  a plan from one to the other changes no chance, push, warning, tip or refusal.
+  a plan from one to the other changes no chance, push, warning, tip or refusal. They also
+  show that a written time under a year reads back as the same time.
 - The proofs count a log's rows, and not its lines. That lines which ditto marks have joined are
   refused, and the others kept with their own verdicts, is tested.
 - Your record's own `where` is checked on every roast that's read, which covers open ends, steps,

@@ -2,21 +2,38 @@
 
 must only panic explicitly
 
-// Returns none if the text isn't in clock form, or is too long a time for a Duration.
+// Returns none if the text isn't in clock form, or is too long a time for a Duration. As with
+// units, what's finer than a nanosecond is dropped, and the rest is rounded down to a microsecond.
 pub fn parse(text: Str) -> Duration? {
   claim if result is some(time) {
-    seconds_in(text) is some(n) and time.micros() == n * 1_000_000
+    nanos_in(text) is some(n) and 1000 * time.micros() <= n < 1000 * (time.micros() + 1)
   }
 
-  claim if seconds_in(text) is some(n) and n * 1_000_000 <= 1 << 60 { result is not none }
+  claim if nanos_in(text) is some(n) and -1000 * (1 << 60) <= n < 1000 * ((1 << 60) + 1) {
+    result is not none
+  }
 
-  (first, rest) = text.cut(':')
+  (clock, fraction) = text.trim_prefix("-").cut('.')
+  var nanos = (try whole_seconds(clock)) * 1_000_000_000
+  if fraction is some(digits) { nanos += try fraction_nanos(digits) }
+  if text.starts_with("-") { nanos = -nanos }
+  Duration.checked_from_micros(try Int.of(nanos.floor_div(1000)))
+}
+
+// No first part that fits in an Int can overflow an i128, even in nanoseconds.
+fn whole_seconds(clock: Str) -> i128? {
+  claim result == seconds_in(clock)
+
+  (first, rest) = clock.cut(':')
   (second, third) = (try rest).cut(':')
-
-  // No first part that fits in an Int can overflow an i128, even in microseconds.
   var seconds = i128(try first.parse_digits(10)) * 60 + try later_part(second)
   if third is some(part) { seconds = seconds * 60 + try later_part(part) }
-  Duration.checked_from_micros(try Int.of(seconds * 1_000_000))
+  seconds
+}
+
+fn fraction_nanos(digits: [u8]) -> Int? {
+  if digits.is_empty() or not digits.all(digit => digit.is_digit()) { return none }
+  concat([digits, "00000000"])[..9].parse_digits(10)
 }
 
 fn later_part(part: Str) -> Int? {
@@ -24,7 +41,17 @@ fn later_part(part: Str) -> Int? {
   if part.size == 2 and number < 60 { number } else { none }
 }
 
-// The seconds that a text in clock form stands for. Unlike `parse`, this works from the end.
+// The nanoseconds that a text in clock form stands for.
+spec fn nanos_in(text: [u8]) -> Int? {
+  (sign, unsigned) = if text is ['-', ..] { (-1, text[1..]) } else { (1, text) }
+  point = unsigned.find('.') else return sign * (try seconds_in(unsigned)) * 1_000_000_000
+  digits = unsigned[point + 1..]
+  if digits.size == 0 or digits.any(digit => digit is not '0'..='9') { return none }
+  nine_places = (digits + "00000000")[..9]
+  sign * ((try seconds_in(unsigned[..point])) * 1_000_000_000 + (try nine_places.parse_digits(10)))
+}
+
+// The seconds in what's between the sign and the point. Unlike `parse`, this works from the end.
 spec fn seconds_in(text: [u8]) -> Int? {
   seconds = try last_part(text)
   front = text[..text.size - 3]

@@ -27,13 +27,31 @@ test "there are two or three parts, and none is empty" {
   expect parse(each("", "110", ":", ":50", "1:", "1::50", ":01:50", "1:50:", "0:00:01:50")) is none
 }
 
-test "a part has nothing but digits" {
-  expect parse(each("-1:50", "+1:50", "1:+5", "1:-0", "1 :50", "1: 5", "1:50.5", "1.5:00")) is none
+test "a sign and a fraction are read, and the time is rounded down" {
+  (text, expected) = each(
+    ("-1:50", -110s),
+    ("-0:00", 0s),
+    ("-1:00:00.5", -1h - 500ms),
+    ("1:50.5", 110.5s),
+    ("0:59.{"9".repeat(50)}", 1m - 1us),
+    ("-0:00.0000011", -2us),
+    ("-0:00.0000000009", 0s),
+  )
+
+  expect parse(text) == expected
+}
+
+test "apart from those, a part has nothing but digits" {
+  expect parse(each("--1:50", "- 1:50", "-+1:50", "-:50", "-", "1:50-", "1.5", "1:.5")) is none
+  expect parse(each("1:50.", "1:50.5.5", "1:50.-5", "1:50.5e1", "1:50.0000000000s")) is none
+  expect parse(each("+1:50", "1:+5", "1:-0", "1 :50", "1: 5", "1:50.5:00", "1.5:00")) is none
   expect parse(each("1:50s", "1h:50", "1_0:50", "1:0a", "١:50", "1:٥")) is none
 }
 
 test "a time that's too long for a Duration is refused, and not cut down to fit" {
   expect parse(each("19215358410:06", "320255973:30:06")) == 1_152_921_504_606s
+  expect parse("-19215358410:06.846976")?.micros() == -(1 << 60)
+  expect parse(each("", "-") + "19215358410:06.846977") is none
   expect parse(each("19215358410:07", "320255973:30:07")) is none
   expect parse(each("{Int.max_value()}", "9".repeat(50)) + each(":59", ":59:59")) is none
 }
