@@ -79,3 +79,32 @@ test "so is one that's beside a label or an `if`, or inside braces or a string" 
   ]
   expect complaints[each(0..4)].starts_with("`x` may be bounded")
 }
+
+data CrackFirst { crack: Time, drop: Time } where {
+  development = drop - crack
+  crack >= 5m and development <= 4m
+}
+
+data DropFirst { crack: Time, drop: Time } where {
+  development = drop - crack
+  drop <= 15m and development <= 4m
+}
+
+test "so is one that follows a named value" {
+  expect complaint<CrackFirst>().starts_with("`crack` may be bounded")
+  expect complaint<DropFirst>().starts_with("`drop` may be bounded")
+}
+
+data ShareOfDrop { crack: Time, drop: Time } where {
+  development = drop - crack
+  1m <= development <= drop / 4
+}
+
+data ShareOfCrack { crack: Time, drop: Time } where {
+  development = drop - crack
+  0s <= development <= crack / 3
+}
+
+test "a rule about a named value of two fields is no bound" {
+  expect complaint<ShareOfDrop>() == "none" and complaint<ShareOfCrack>() == "none"
+}
