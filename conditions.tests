@@ -94,3 +94,70 @@ test "however conditions are joined, each one's bound is found, and no other" (
 }
 
 test "no source makes it panic" (source: Text) { _ = bounded(source) }
+
+// Conditions that have a value where the $ is, with the field that each one bounds, if any.
+table Use     | value: Str                    | clause: Str       | bounds: Str {
+  alias       | "x"                           | "$ <= 5"          | "x"
+  scaled      | "2 * y"                       | "-$ >= -9"        | "y"
+  constant    | "5"                           | "x <= $"          | "x"
+  range_end   | "5"                           | "(0..=$).has(y)"  | "y"
+  truth       | "x >= 5"                      | "$"               | "x"
+  both_truths | "y > 5 or x > y"              | "not $"           | "y"
+  in_string   | "y"                           | `"{$}".size == 1` | "y"
+  twice       | "x + 1"                       | "x != $"          | "x"
+  in_chain    | "y - x"                       | "$ <= y <= 9"     | "y"
+  difference  | "y - x"                       | "$ <= 4"          | ""
+  share       | "y - x"                       | "1 <= $ <= y / 4" | ""
+  other       | "y"                           | "x <= $"          | ""
+  either      | "x <= 5 or y <= 5"            | "$"               | ""
+  both        | "x > 5 and y > 5"             | "not $"           | ""
+  gap         | "x"                           | "$ != 3"          | ""
+  remainder   | "y % 5"                       | "$ == 0"          | ""
+  finite      | "x"                           | "$.is_finite()"   | ""
+  chosen      | "if x > y \{ x } else \{ y }" | "$ <= 5"          | ""
+}
+
+// Lines that give the value in $ the name #.
+table Naming    | lines: Str {
+  plain         | "# = $"
+  typed         | "#: Int = $"
+  bracketed     | "# = ($)"
+  next_line     | "# =\n    $"
+  by_another    | "first_# = $; # = first_#"
+  by_block      | "# = \{\n    inner = $\n    inner\n  }"
+  beside_unused | "# = $\n  \n  _# = x + y"
+}
+
+// Puts the clause after the lines, as a block's last.
+table Layout    | form: Str {
+  one_line      | "\{ LINES; CLAUSE }"
+  many_lines    | "\{\n  LINES\n  CLAUSE\n}"
+  nested        | "\{\n  LINES\n  \{ CLAUSE }\n}"
+  after_rule    | "x <= y and (\{ LINES\n  CLAUSE })"
+  negated_twice | "not (\{\n  LINES\n  not (CLAUSE)\n})"
+}
+
+test "however values are named in a block, each bound is found, and no other" (
+  first: (Use, Naming),
+  more: List<(Use, Naming)>,
+  layout: Layout,
+) {
+  var lines = List<Text>(), clauses = List<Text>(), expected = Set<Str>()
+  for at, (use, naming) in [first].list() + more.first_items(3) {
+    lines.push(naming.lines.replace("$", use.value).replace("#", "v{at}"))
+    clauses.push(use.clause.replace("$", "v{at}"))
+    expected.add(use.bounds)
+  }
+
+  joined = clauses.join(each(" and ", "\n    and ", " and\n    "))
+  source = layout.form.replace("LINES", lines.join("\n  ")).replace("CLAUSE", joined)
+  found = bounded_fields(source, ["x", "y", "origin"])
+  for field in ["x", "y", "origin"] { expect found.has(field) == expected.has(field) }
+}
+
+test "a refusal is named for the fields that a condition uses, whatever it calls them" {
+  (use, naming) = (each(Use.all), each(Naming.all))
+  lines = naming.lines.replace("$", use.value).replace("#", "v")
+  expect only_field("\{ {lines}; {use.clause.replace("$", "v")} }", ["x", "y"])
+    == only_field(use.clause.replace("$", "({use.value})"), ["x", "y"])
+}
