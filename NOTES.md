@@ -23,6 +23,7 @@ None.
 11. I'm told of a number's stray exactly when it has one, and no value is dropped or changed for
     being one.
 12. Any time under a year that the package writes reads back as the same time.
+13. Naming a value in a condition never hides a bound.
 
 All of these hold with either training.
 
@@ -98,3 +99,6 @@ All of these hold with either training.
   the scaling, even if they rule out an end of the range.
 - A condition on several fields at once, even `max(fan, gas) <= 5`, is never taken for a bound. It's
   enforced, doesn't scale, and names the record.
+- A block is never a plain range, so `{ time = crack; time >= 5m }` stops the build, as
+  `{ crack >= 5m }` does. A rule that names a value is refused under the name that it would get if
+  the value were written out.

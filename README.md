@@ -112,6 +112,21 @@ You can also have steps and gaps, such as `fan % 5 == 0` and `fan != 3`, and rul
 fields, such as `crack <= drop`. They're enforced, but don't change the scaling. So don't put a
 bound inside a function that's given several fields, where the package can't see it.
 
+A condition can name a value, and is judged as if that were written out. So this is a rule about two
+fields, and adding `and crack >= 5m` to it would stop the build:
+
+```stet
+data Roast { crack: Time, drop: Time } where {
+  development = drop - crack
+  1m <= development <= drop / 4
+}
+```
+**Where the package can't tell what a name stands for, it stops the build,** even if there's no
+bound. Write the value out, or move the rule into a function that's given the fields. That goes for:
+- a pattern that takes a value apart, as in `(first, last) = (crack, drop)`
+- a value of just one field that's given a type of your own, as in `late: Late = crack`, or a name
+  that starts with `_`
+
 A number that varies by less than 0.5% of its size, such as a year, is played down. That keeps a
 fluke in the last digit of a steady setting from deciding a plan, unless the setting is near 0.
 
@@ -253,7 +268,8 @@ is accepted exactly when both are given once and are within their declared bound
 ## What's only tested, or checked at run time
 
 - For other records, finding the bounds and options is tested. So is stopping the build at a bound
-  that can't be read, which goes by the text of the condition.
+  that can't be read, which goes by the text of the condition. That naming a value hides no bound is
+  tested on generated conditions.
 - Tests show that good roasts of other records, and good logs, are accepted. They also cover reading
   a choice, taking each field from its own column of a log, refusing a log's number by its field's
   name, and that your `report` gets each refused line with its number.

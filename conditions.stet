@@ -2,14 +2,19 @@
 // range. Any other condition is either a rule that can't matter to scaling, or may be a bound whose
 // value we can't learn, and only its source tells the two apart.
 
+part named_values
+
 // Returns the fields that `source` may put a bound on by themselves. A comparison of several
 // fields, such as `crack <= drop`, is no bound. Nor is a gap or a step, such as `fan != 3` or
-// `fan % 5 == 0`. Anything else that's said of just one field may be.
+// `fan % 5 == 0`. Anything else that's said of just one field may be, and so may any field
+// that's beside a name which can't be written out.
 pub fn bounded_fields(source: Str, fields: [Text]) -> List<Text> {
   var bounded = List<Text>()
-  for demand in demands_of(tokens_of(source), false) {
+  for demand in demands_of(written_out(tokens_of(source), Values(), fields), false) {
     named = fields_named(demand.tokens, fields)
-    if named is [first, ..] and named.all(name => name == first) {
+    if demand.has_unknown_name() {
+      for field in named { bounded.push_unique(field) }
+    } else if named is [first, ..] and named.all(name => name == first) {
       if named.size > 1 or not demand.is_never_a_bound(first) { bounded.push_unique(first) }
     }
   }
@@ -19,7 +24,7 @@ pub fn bounded_fields(source: Str, fields: [Text]) -> List<Text> {
 
 // Returns the field that `source` is about, if it names just one.
 pub fn only_field(source: Str, fields: [Text]) -> Text? {
-  named = fields_named(tokens_of(source), fields)
+  named = fields_named(written_out(tokens_of(source), Values(), fields), fields)
   first = try named.first()
   if named.all(name => name == first) { first } else { none }
 }
@@ -32,6 +37,7 @@ const comparisons: List<Text> = ["<", "<=", ">", ">=", "==", "!="]
 // The operators are tried from the loosest to the tightest.
 fn demands_of(tokens: [Text], is_negated: Bool) -> List<Demand> {
   whole: List<Demand> = [Demand { tokens, is_negated }]
+  if split_at(tokens, [";"]).size > 1 { return whole }
 
   for joiner in ["or", "and"] {
     parts = split_at(tokens, [joiner])
@@ -44,9 +50,8 @@ fn demands_of(tokens: [Text], is_negated: Bool) -> List<Demand> {
   }
 
   if tokens is ["not", ..] { return demands_of(tokens[1..], not is_negated) }
-  if tokens is ["(", .., ")"] | ["\{", .., "}"] and outside_brackets(tokens).is_empty() {
-    return demands_of(tokens[1..tokens.size - 1], is_negated)
-  }
+  bare = unbracketed(tokens)
+  if bare.size < tokens.size { return demands_of(bare, is_negated) }
 
   // `0 <= crack <= drop` demands `0 <= crack` and `crack <= drop`.
   sides = split_at(tokens, comparisons)
@@ -80,8 +85,18 @@ fn Demand.is_never_a_bound(self, field: Text) -> Bool {
   if @tokens == [field, ".is_finite", "(", ")"] { return true }
   if split_at(@tokens, ["!="]) is [left, right] { return left == [field] or right == [field] }
   split_at(@tokens, ["=="]) is [left, _]
-    and split_at(left, ["%"]) is [value, _]
+    and split_at(unbracketed(left), ["%"]) is [value, _]
     and value.has(field)
+}
+
+// Drops any parentheses or braces that are around all the rest.
+fn unbracketed(tokens: [Text]) -> List<Text> {
+  var bare = tokens
+  while bare is ["(", .., ")"] | ["\{", .., "}"] and outside_brackets(bare).is_empty() {
+    bare = bare[1..bare.size - 1]
+  }
+
+  bare
 }
 
 // Splits at each of these operators that isn't inside brackets.
@@ -114,16 +129,24 @@ fn outside_brackets(tokens: [Text]) -> List<Size> {
   positions
 }
 
-// Both `@fan` and `self.fan` become `fan`.
+// Both `@fan` and `self.fan` become `fan`. A line break that ends a statement becomes `;`.
 fn tokens_of(source: Str) -> List<Text> {
-  var tokens = List<Text>(), at = 0
+  var tokens = List<Text>(), at = 0, is_new_line = false
   while at < source.size {
     end = token_end(source.bytes, at)
     token = source.bytes[at..end].utf8_lossy()
     at = end
+    if token == "\n" { is_new_line = true }
+    if token.is_blank() or token == "@" { continue }
+
+    if is_new_line and tokens is [.., last] and can_end(last) and can_start(token) {
+      tokens.push(";")
+    }
+
+    is_new_line = false
     if token.starts_with(".") and tokens is [.., "self"] {
       tokens[tokens.size - 1] = token[1..]
-    } else if not token.is_blank() and token != "@" {
+    } else {
       tokens.push(token)
     }
   }
@@ -131,13 +154,30 @@ fn tokens_of(source: Str) -> List<Text> {
   tokens
 }
 
+const joining_words: List<Text> = ["and", "or", "is", "in", "else", "catch"]
+
+// These say whether a statement can end or start with a token. The source lacks the indentation of
+// its first line, so that can't tell us where one does.
+fn can_end(token: Text) -> Bool {
+  last = token[token.size - 1]
+  (name_bytes.has(last) or ")]}\"'`".has(last))
+    and not (joining_words.has(token) or token is "not" | "if" | "match")
+}
+
+fn can_start(token: Text) -> Bool {
+  (name_bytes.has(token[0]) or "([\{\"'`:~".has(token[0]) or token == "-")
+    and not joining_words.has(token)
+}
+
 const name_bytes = ascii_set_where(byte => byte.is_letter() or byte.is_digit() or byte == '_')
 const sign_bytes = ascii_set("<>=!")
 
-// A member keeps its dot, and a case or a label its colon, so that none is taken for a field.
+// A member keeps its dot, and a case or a label its colon, so that none is taken for a field. A
+// minus keeps the space after it, which tells subtraction from a sign.
 fn token_end(source: [u8], start: Size) -> Size {
   first = source[start]
-  if source[start..].starts_with("..") { return start + 2 }
+  if source[start..] is ['.', '.', '=', ..] { return start + 3 }
+  if source[start..] is ['.', '.', ..] | ['-', ' ', ..] { return start + 2 }
   if name_bytes.has(first) or first is '.' | ':' {
     end = source.skip(start + 1, name_bytes)
     return if source[end..].starts_with(":") { end + 1 } else { end }

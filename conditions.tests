@@ -95,6 +95,17 @@ test "however conditions are joined, each one's bound is found, and no other" (
 
 test "no source makes it panic" (source: Text) { _ = bounded(source) }
 
+test "a line that can't be followed may bound any field in its block" {
+  lines = each("low: Low = x", "_ = Low(x)", "(a, b) = (x, y)", "a = x; (b, _) = (1, 2)")
+  expect bounded("\{ {lines}; x <= y and y <= 2 * x }") == "x y"
+}
+
+test "a name isn't confused with a type, a function or a line that goes on" {
+  expect bounded("\{ gap: Low = y - x; least: Low = 1; gap >= least }") == ""
+  expect bounded("\{ max = y; max(x, 1) <= 5 and x < max }") == "x"
+  expect bounded("\{\n  gap = y\n    - x\n  -gap <= 4\n}") == ""
+}
+
 // Conditions that have a value where the $ is, with the field that each one bounds, if any.
 table Use     | value: Str                    | clause: Str       | bounds: Str {
   alias       | "x"                           | "$ <= 5"          | "x"

@@ -1,0 +1,51 @@
+// Records whose conditions name a value, and which build.
+
+import roast_model { Setting, encode, read_roast }
+
+type Time = Duration where 0s <= it <= 20m
+
+// Returns the roast's columns, or its refusal.
+fn outcome<R: Owned + record of Setting>(crack: Str, drop: Str) -> Text {
+  roast = read_roast<R>([("crack", crack), ("drop", drop)]) catch refusal { return "{refusal}" }
+  "{encode(roast)}"
+}
+
+data Bounded { crack: Time, drop: Time } where crack >= 5m,
+  {
+    development = drop - crack
+    development <= 4m
+  }
+
+test "a bound that has a condition of its own scales its field, and names it" {
+  expect outcome<Bounded>("5:00", "7:00") == "[0, 0.35]"
+  expect outcome<Bounded>("0:30", "2:00") == "crack: 0:30 is outside its bounds, 5:00 to 20:00"
+}
+
+data ShareOfDrop { crack: Time, drop: Time } where {
+  development = drop - crack
+  1m <= development <= drop / 4
+}
+
+data ShareOfCrack { crack: Time, drop: Time } where {
+  development = drop - crack
+  0s <= development <= crack / 3
+}
+
+test "a rule about two fields is enforced, doesn't scale, and names the record" {
+  expect outcome<ShareOfDrop>("9:00", "11:00") == "[0.45, 0.55]"
+  expect outcome<ShareOfCrack>("9:00", "11:00") == "[0.45, 0.55]"
+  expect outcome<ShareOfDrop>("9:00", "14:00").starts_with("ShareOfDrop: breaks the rule")
+  expect outcome<ShareOfCrack>("9:00", "14:00").starts_with("ShareOfCrack: breaks the rule")
+  expect outcome<ShareOfDrop>("9:00", "9:30").starts_with("ShareOfDrop: breaks the rule")
+  expect outcome<ShareOfCrack>("9:00", "9:30") == "[0.45, 0.475]"
+}
+
+data Stepped { crack: Time, drop: Time } where {
+  odd = drop % 5s  // The timer's dial has no finer marks.
+  odd == 0s
+}
+
+test "a step is still a step, and names its field" {
+  expect outcome<Stepped>("9:00", "11:00") == "[0.45, 0.55]"
+  expect outcome<Stepped>("9:00", "11:01").starts_with("drop: breaks the rule")
+}
