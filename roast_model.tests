@@ -108,3 +108,31 @@ data ShareOfCrack { crack: Time, drop: Time } where {
 test "a rule about a named value of two fields is no bound" {
   expect complaint<ShareOfDrop>() == "none" and complaint<ShareOfCrack>() == "none"
 }
+
+data ByClosure { crack: Time, drop: Time } where [crack, drop].all(time => time >= 5m)
+data ByEvery { crack: Time, drop: Time } where every time in [crack, drop] { time >= 5m }
+
+data ByArm { crack: Time, drop: Time }
+  where match drop - crack {
+    development => crack >= 5m and development <= 4m
+  }
+
+data ByPattern { crack: Time, drop: Time } where (crack, drop) is (first, 0s..) and first >= 5m
+
+test "a bound isn't hidden by a name that a closure, an `every` or a pattern gives" {
+  complaints = [
+    complaint<ByClosure>(),
+    complaint<ByEvery>(),
+    complaint<ByArm>(),
+    complaint<ByPattern>(),
+  ]
+  expect complaints[each(0..4)].starts_with("`crack` may be bounded")
+}
+
+data EachBefore { crack: Time, drop: Time, cool: Time } where [crack, drop].all(time => time < cool)
+data Squares { x: Dial, y: Dial } where [x, y].sum(dial => dial * dial) <= 50
+data Added { x: Dial, y: Dial } where x.checked_add(y) is some(total) and total <= 15
+
+test "such a name doesn't make a rule about several fields into a bound" {
+  expect [complaint<EachBefore>(), complaint<Squares>(), complaint<Added>()][each(0..3)] == "none"
+}
