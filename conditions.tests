@@ -172,3 +172,32 @@ test "a refusal is named for the fields that a condition uses, whatever it calls
   expect only_field("\{ {lines}; {use.clause.replace("$", "v")} }", ["x", "y"])
     == only_field(use.clause.replace("$", "({use.value})"), ["x", "y"])
 }
+
+// Other ways to give the value in $ the name v, and whether the package can always follow them.
+table Scope   | form: Str                                  | is_followed: Bool {
+  all_items   | "[$].all(v => CLAUSE)"                     | true
+  all_twice   | "[\n  $,\n  $,\n].all(v => \{\n  w = v\n  CLAUSE\n})" | true
+  not_any     | "not [$, $].any(v => not (CLAUSE))"        | true
+  every_item  | "every v in [$] \{ CLAUSE }"               | true
+  any_item    | "any v in [$] \{ CLAUSE }"                 | true
+  every_index | "every at, v in [$] \{ at > 0 or CLAUSE }" | false
+  mapped      | "[$].map(u => u).all(v => CLAUSE)"         | false
+  passed_on   | "holds($, v => CLAUSE)"                    | false
+  arm         | "match $ \{ v => CLAUSE }"                 | false
+  later_arm   | "match some($) \{\n  none if x > y => false\n  some(v) => CLAUSE\n}" | false
+  tuple       | "\{ (v, _) = ($, x + y); CLAUSE }"         | false
+  tuple_is    | "($, x + y) is (v, 0..) and CLAUSE"        | false
+  tuple_arm   | "(match ($, x + y) \{ (v, _) => CLAUSE }) == true" | false
+  record_is   | "Pair \{ a: $, b: x + y } is Pair \{ a: v, b: 0.. } and CLAUSE" | false
+  unwrapped   | "some($) is some(v) and CLAUSE"            | false
+}
+
+test "however else a value is named, no bound is hidden" {
+  (use, scope) = (each(Use.all), each(Scope.all))
+  clause = use.clause.replace("$", "v") + each("", " and x <= y")
+  source = scope.form.replace("$", use.value).replace("CLAUSE", clause)
+  found = bounded_fields(source, ["x", "y", "origin"])
+  expect use.bounds == "" or found.has(use.bounds)
+  expect not found.has("origin")
+  if scope.is_followed { expect found.join(" ") == use.bounds }
+}
