@@ -123,9 +123,12 @@ data Roast { crack: Time, drop: Time } where {
 ```
 **Where the package can't tell what a name stands for, it stops the build,** even if there's no
 bound. Write the value out, or move the rule into a function that's given the fields. That goes for:
-- a pattern that takes a value apart, as in `(first, last) = (crack, drop)`
-- a value of just one field that's given a type of your own, as in `late: Late = crack`, or a name
-  that starts with `_`
+- a pattern that names parts of a value, as in `(first, last) = (crack, drop)`
+- a line that gives a value a type of your own, as in `late: Late = crack`, or a name that starts
+  with `_`, unless that value is a literal or uses several fields
+- a `match` arm, a closure, an `every` or an `any` that names a value, unless it's inside a
+  comparison, an `or` or an `if`. But `all`, `every` and `any` over a list that's written out, as in
+  `[crack, drop].all(time => time < cool)`, are judged item by item.
 
 A number that varies by less than 0.5% of its size, such as a year, is played down. That keeps a
 fluke in the last digit of a steady setting from deciding a plan, unless the setting is near 0.

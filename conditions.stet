@@ -10,9 +10,9 @@ part named_values
 // that's beside a name which can't be written out.
 pub fn bounded_fields(source: Str, fields: [Text]) -> List<Text> {
   var bounded = List<Text>()
-  for demand in demands_of(written_out(tokens_of(source), Values(), fields), false) {
+  for demand in demands_of(written_out(tokens_of(source), Values(), fields), false, fields) {
     named = fields_named(demand.tokens, fields)
-    if demand.has_unknown_name() {
+    if demand.has_unknown_name(fields) {
       for field in named { bounded.push_unique(field) }
     } else if named is [first, ..] and named.all(name => name == first) {
       if named.size > 1 or not demand.is_never_a_bound(first) { bounded.push_unique(first) }
@@ -35,7 +35,7 @@ data Demand { tokens: List<Text>, is_negated: Bool }
 const comparisons: List<Text> = ["<", "<=", ">", ">=", "==", "!="]
 
 // The operators are tried from the loosest to the tightest.
-fn demands_of(tokens: [Text], is_negated: Bool) -> List<Demand> {
+fn demands_of(tokens: [Text], is_negated: Bool, fields: [Text]) -> List<Demand> {
   whole: List<Demand> = [Demand { tokens, is_negated }]
   if split_at(tokens, [";"]).size > 1 { return whole }
 
@@ -44,14 +44,19 @@ fn demands_of(tokens: [Text], is_negated: Bool) -> List<Demand> {
     if parts.size > 1 {
       needs_all = joiner == if is_negated { "or" } else { "and" }
 
-      // allow(may-not-terminate): each call gets fewer tokens, and it only runs in a build.
-      return if needs_all { parts.flat_map(part => demands_of(part, is_negated)) } else { whole }
+      // allow(may-not-terminate): each call gets a smaller part, and it only runs in a build.
+      return if needs_all {
+        parts.flat_map(part => demands_of(part, is_negated, fields))
+      } else {
+        whole
+      }
     }
   }
 
-  if tokens is ["not", ..] { return demands_of(tokens[1..], not is_negated) }
+  if tokens is ["not", ..] { return demands_of(tokens[1..], not is_negated, fields) }
   bare = unbracketed(tokens)
-  if bare.size < tokens.size { return demands_of(bare, is_negated) }
+  if bare.size < tokens.size { return demands_of(bare, is_negated, fields) }
+  if item_by_item(tokens, fields) is some(items) { return demands_of(items, is_negated, fields) }
 
   // `0 <= crack <= drop` demands `0 <= crack` and `crack <= drop`.
   sides = split_at(tokens, comparisons)

@@ -100,6 +100,24 @@ test "a line that can't be followed may bound any field in its block" {
   expect bounded("\{ {lines}; x <= y and y <= 2 * x }") == "x y"
 }
 
+test "so may a type that's given to a closure's value" {
+  expect bounded("[x].all(v => \{ low: Low = v; low <= y })") == "x y"
+}
+
+test "a pattern with no name, or a whole value's name in a wider rule, is no bound" {
+  expect bounded(
+    each(
+      "match origin \{\n  :kenya if y > limit => x <= limit\n  else => true\n}",
+      "match (origin, y) \{ (Origin.kenya, 1..=limits.most) => x <= 5; _ => true }",
+      "if origin is :kenya | :brazil \{ x <= limit }",
+      "if ratio(x, y) is some(r) \{ r <= 5 }",
+      "ratio(x, y) is not some(r) or r <= 5",
+      "[x, y].any(v => v <= 5)",
+      "[x, y].count(v => v > 0) == 1",
+    )
+  ) == ""
+}
+
 test "a name isn't confused with a type, a function or a line that goes on" {
   expect bounded("\{ gap: Low = y - x; least: Low = 1; gap >= least }") == ""
   expect bounded("\{ max = y; max(x, 1) <= 5 and x < max }") == "x"

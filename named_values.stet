@@ -56,7 +56,11 @@ fn binding_in(line: [Text], values: Values, fields: [Text]) -> (Text, List<Text>
 
   // A condition is false if a value doesn't fit its type, even if it's never used. So both
   // `late: Late = crack` and `_ = Late(crack)` are bounds, which writing out would lose.
-  if may_be_a_check and Set.of(fields_named(value, fields)).size == 1 { return none }
+  is_literal = not value.any(token => token[0].is_letter())
+  if may_be_a_check and not is_literal and Set.of(fields_named(value, fields)).size < 2 {
+    return none
+  }
+
   (name, value)
 }
 
@@ -65,8 +69,73 @@ fn bracketed(tokens: [Text]) -> List<Text> {
   if bare.size == 1 { bare } else { ["("] + bare + [")"] }
 }
 
-// Whether it has lines that weren't written out, which may do anything with its fields.
-fn Demand.has_unknown_name(self) -> Bool { @tokens.has("=") or split_at(@tokens, [";"]).size > 1 }
+// Writes out `[a, b].all(v => v < 5)` or `every v in [a, b] { v < 5 }` as `(a < 5) and (b < 5)`,
+// and an `any` with `or`. Returns none for anything else.
+fn item_by_item(tokens: [Text], fields: [Text]) -> List<Text>? {
+  start = if tokens is ["every" | "any", _, "in", ..] { 3 } else { 0 }
+  ["[", ..] = tokens[start..] else return none
+  list = tokens[start + 1..][..reach(tokens[start + 1..], [])]
+  rest = tokens[start + 1 + list.size..]
+  (word, name, body) = match (tokens[..start], rest) {
+    ([keyword, item, _], ["]", "\{", ..]) => (keyword, item, copy rest[1..])
+    ([], ["]", method, "(", item, "=>", ..]) => (method, item, ["("] + rest[5..])
+    else => return none
+  }
+
+  if word is not "every" | "any" | ".all" | ".any" or unbracketed(body) == body { return none }
+  items = split_at(list, [","]).filter(item => not item.is_empty())
+  parts = items.map(item => written_out(body, Map.of_pairs([(name, item)]), fields))
+  parts.join([if word is "any" | ".any" { "or" } else { "and" }])
+}
+
+// Whether a name that wasn't written out could hide a bound on one of its fields.
+fn Demand.has_unknown_name(self, fields: [Text]) -> Bool {
+  if @tokens.has("=") or split_at(@tokens, [";"]).size > 1 { return true }
+
+  patterns = patterns_in(@tokens).filter(pattern => has_name(pattern, fields))
+  if patterns.is_empty() { return false }
+  if not patterns.all(pattern => names_whole_value(pattern)) { return true }
+
+  // These would be judged as a whole, by the same fields, even if they were written out.
+  operators = comparisons + ["and", "or"]
+  is_unwrapping =
+    @tokens is [.., "is", "some", "(", _, ")"] and not @tokens.any(token => operators.has(token))
+  not (@tokens is ["if", ..] or split_at(@tokens, operators).size > 1 or is_unwrapping)
+}
+
+// Returns what follows each `is`, and the parameters of each closure, arm, `every` and `any`.
+fn patterns_in(tokens: [Text]) -> List<List<Text>> {
+  var patterns = List<List<Text>>()
+  for at, token in tokens {
+    rest = tokens[at + 1..]
+    if token == "is" {
+      patterns.push(rest[..reach(rest, ["and", "or", "\{", "=>", ",", ";"])])
+    } else if token is "(" | "\{" | "," | ";" | "every" | "any" {
+      end = reach(rest, ["=>", "in", ",", ";", "every", "any"])
+      if rest[end..] is ["=>" | "in", ..] { patterns.push(rest[..reach(rest[..end], ["if"])]) }
+    }
+  }
+
+  patterns
+}
+
+// A word with a member after it is a module's or a type's. A record's type counts as a name, since
+// `patterns_in` may leave out its braces.
+fn has_name(pattern: [Text], fields: [Text]) -> Bool {
+  for at, token in pattern {
+    is_word = token[0].is_letter() and not token.ends_with(":") and not fields.has(token)
+    is_keyword = token is "not" | "else" | "none" | "some" | "true" | "false"
+    has_member = pattern.get(at + 1) is some(next) and next.starts_with(".") and next != ".."
+    if is_word and not is_keyword and not has_member { return true }
+  }
+
+  false
+}
+
+fn names_whole_value(pattern: [Text]) -> Bool {
+  pattern is [name] | ["some", "(", name, ")"] | ["not", "some", "(", name, ")"]
+    and name[0] is 'a'..='z'
+}
 
 // Counts the tokens before the first stop that isn't inside brackets, or before a closing bracket
 // that they didn't open.

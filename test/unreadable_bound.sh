@@ -29,5 +29,14 @@ if run_with 'fan is 1..=5'; then
 fi
 expect_output '`fan` may be bounded by `fan is 1..=5`'
 
+if run_with '{
+  doubled = 2 * fan
+  doubled <= 10
+}'; then
+  echo "it was built with a bound behind a name"
+  exit 1
+fi
+expect_output '`fan` may be bounded by'
+
 run_with '1 <= fan <= 5'
 expect_output '[1]'
