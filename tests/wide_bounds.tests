@@ -41,3 +41,22 @@ test "a fluke in a steady setting's last digit decides nothing, whatever its bou
   expect_chance(lines, "100s", "208", "0.6667")
   expect_chance(lines, "100s", "212", "0.6100")
 }
+
+data Probe { end: F64 } where 150.0 <= end <= 250.0
+data Boundless { end: F64 } where -1e9 <= end <= 1e9
+
+fn tips<R: Owned + record of Setting>(lines: Str, end: Str) -> List<Text> {
+  model = train(read_log<R>("end,passed\n{lines}"), :curved)
+  model.advise(read_roast<R>([("end", end)])).map(tip => "{tip}")
+}
+
+test "of two values that tie, the tip is the lower, whatever the bounds" {
+  var lines = ""
+  for at, passes in [1, 9, 9, 1] {
+    for batch in 0..10 { lines.add("{200 + 3 * at},{batch < passes}\n") }
+  }
+
+  end = each("209", "200")
+  expect tips<Probe>(lines, end) == ["end: from {end} to 203, for a chance of 83.6%"]
+  expect tips<Boundless>(lines, end) == ["end: from {end} to 203, for a chance of 83.6%"]
+}
