@@ -1,7 +1,9 @@
 # Notes
 
 ## Open questions
-None.
+1. Is a tie's hundred-thousandth a share of the push or gain, once that's above 1? It's taken to be,
+   as the billionth before it was. A fixed 0.00001 lets wide bounds swap two equal gains when a plan
+   is far from the logs. With a share, gains of 100 and 100.001 come in the record's order.
 
 ## What must always hold
 1. Every scaled number lies between 0 and 1.
@@ -50,8 +52,9 @@ All of these hold with either training.
   highest push that the record accepts beside the plan's other settings, and the lowest of any that
   tie. It's only given if it raises the push by at least 0.5. Tips come in order of that gain,
   largest first, and in the record's order on a tie.
-- A push or a gain ties with the highest if it's short by at most a billionth of that, or of 1 if
-  that's more. So rounding doesn't choose a tip, or its place.
+- A push or a gain ties with the highest if it's short by at most a hundred-thousandth of that, or
+  of 1 if that's more. So rounding doesn't choose between tips that are equal, or their order. It
+  can still decide a difference that's just on the edge of a tie.
 - Logged numbers are compared as floats, which is how they're learned from. So two that differ only
   beyond a float's 15 to 17 digits count as one value. A tip still takes a logged value exactly.
 - A stray's distance and a range's width are worked out exactly, from the numbers as they're

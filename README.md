@@ -205,6 +205,9 @@ choice. A tip has the field's name, the changed roast and its prediction, and is
 3. Take the one with the highest push, and the lowest of any that tie.
 4. Give the tip only if it raises that push by at least 0.5.
 
+A push or a gain ties with the highest if it's short by at most a hundred-thousandth of that, or of
+1 if that's more. That leaves room for rounding, which grows with the width of your bounds.
+
 Tips come in order of that gain, largest first, and in the record's order on a tie. Each is a change
 to your plan alone, and two together may break a rule such as `fan + gas <= 10`. So to make a second
 change, ask for advice on the first tip's roast.
@@ -294,7 +297,7 @@ is accepted exactly when both are given once and are within their declared bound
   against a plain version on generated logs.
 - Tests show that wider bounds change no chance and no push, apart from rounding, until they're a
   billion times as wide as both the number's standard deviation and 0.5% of its mean. They also show
-  that a field which never varied has no push.
+  that a field which never varied has no push, and that such bounds break no tie between tips.
 - The logistic curve, which turns log odds into a chance, is tested. A chance can't be 0 or 1
   because it's held 2^-53 away from both.
 - A script reads and learns from logs of a million batches, which takes a few seconds for each,

@@ -15,7 +15,8 @@ Tip<R> is Shown {
 const least_gain = 0.5
 
 // Logs that are symmetric give pushes that differ only by rounding, which mustn't break their tie.
-const tie_margin = 1e-9
+// Scaling by the widest bounds rounds a number by about 1e-7 of its spread, and a fit adds to that.
+const tie_margin = 1e-5
 
 // Returns at most one tip for each number, with the largest gain first. Each is a change to the
 // plan as it's given, and not to the tip before it.

@@ -94,6 +94,15 @@ test "of two values that tie, the lower is taken" {
   }
 }
 
+test "a value that's better by a little more than a tie is taken, though it's the higher" {
+  // The longest batches are a millisecond late, which tilts the curve.
+  log = log_of([1, 9, 9]) + ten_of(Roast { development: 130s + 1ms }, 1)
+  model = train(log, :curved)
+  pushes = [90s, 110s].map(development => model.predict(Roast { development }).pushes[0].log_odds)
+  expect 1e-5 < pushes[1] - pushes[0] < 1e-4
+  expect model.advise(Roast { development: 130s }).map(tip => tip.to) == ["1:50"]
+}
+
 data Twins { second: Int, first: Int } where 0 <= second <= 9, 0 <= first <= 70
 
 test "gains that tie come in the record's order" {

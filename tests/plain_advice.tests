@@ -22,23 +22,33 @@ fn plain_advice(model: Model<Roast>, batches: [Batch<Roast>], plan: Roast) -> Li
   var tips = List<(F64, Text, Roast)>()
   for at in [0, 2, 3] {
     values = batches.map(batch => batch.roast.settings()[at]).sorted()
-    var best: (F64, Text, Roast)? = none
+    var choices = List<(F64, Roast)>()
     for value in values[values.size / 20..values.size - values.size / 20] {
       var settings = plan.settings()
       settings[at] = value
       roast = roast_of(settings) else continue
-      gain = model.predict(roast).pushes[at].log_odds - model.predict(plan).pushes[at].log_odds
-      if best is some(earlier) and gain <= earlier.0 + 1e-9 { continue }
-      best = (gain, names[at], roast)
+      choices.push((model.predict(roast).pushes[at].log_odds, roast))
     }
 
-    if best is some(tip) and tip.0 >= 0.5 {
-      place = tips.find_where(earlier => tip.0 > earlier.0 + 1e-9) else tips.size
-      tips.insert(place, tip)
-    }
+    best = first_tied(choices.map(choice => choice.0)) else continue
+    gain = choices[best].0 - model.predict(plan).pushes[at].log_odds
+    if gain >= 0.5 { tips.push((gain, names[at], choices[best].1)) }
   }
 
-  tips.map(tip => (tip.1, tip.2))
+  var in_order = List<(Text, Roast)>()
+  while first_tied(tips.map(tip => tip.0)) is some(next) {
+    (_, name, roast) = tips.remove(next)
+    in_order.push((name, roast))
+  }
+
+  in_order
+}
+
+// Finds the first number that no other beats by more than a tie.
+fn first_tied(numbers: [F64]) -> Size? {
+  numbers.find_where(number => {
+    numbers.all(other => other - number <= max(other.abs(), 1.0) / 100_000.0)
+  })
 }
 
 // These are asked of a tip without looking at how it's found.
