@@ -114,6 +114,9 @@ fn main() {
     (sliver.predict(Absurd { gas: 0.06 }).chance, sliver.predict(Absurd { gas: 1e9 }).chance)
   if not (0.5 < middle and 0.0 < far < 0.001) { panic("the curved sliver gave {middle} and {far}") }
 
-  between = learn_curve_beside_odd_batch().predict(Absurd { gas: 9e3 }).chance
-  if between > 0.001 { panic("the odd batch left a chance of {between}") }
+  between = learn_curve_beside_odd_batch().predict(Absurd { gas: 9e3 })
+  if between.chance > 0.001 { panic("the odd batch left a chance of {between.chance}") }
+  if not "{between}".ends_with("gas has a stray 900000 (usually 0 to 2)") {
+    panic("the odd batch went unnoticed in {between}")
+  }
 }
