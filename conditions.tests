@@ -100,6 +100,12 @@ test "a line that can't be followed may bound any field in its block" {
   expect bounded("\{ {lines}; x <= y and y <= 2 * x }") == "x y"
 }
 
+test "so may a name for a tuple, a list or a record of several fields" {
+  (value, part) = each(("(x, y)", ".0"), ("[x, y]", "[0]"), ("Pair \{ a: x, b: y }", ".a"))
+  expect bounded("\{ pair = {value}; pair{part} <= 5 }") == "x y"
+  expect bounded("\{ most = [4, 5]; x + y <= most[0] }") == ""
+}
+
 test "so may a type that's given to a closure's value" {
   expect bounded("[x].all(v => \{ low: Low = v; low <= y })") == "x y"
 }
