@@ -4,6 +4,8 @@
 1. Is a tie's hundred-thousandth a share of the push or gain, once that's above 1? It's taken to be,
    as the billionth before it was. A fixed 0.00001 lets wide bounds swap two equal gains when a plan
    is far from the logs. With a share, gains of 100 and 100.001 come in the record's order.
+2. Should more ways of naming a value be followed? Those that README.md lists stop the build even if
+   they hide no bound, as `(first, last) = (crack, drop)` and then `first <= last` do.
 
 ## What must always hold
 1. Every scaled number lies between 0 and 1.

@@ -124,6 +124,7 @@ data Roast { crack: Time, drop: Time } where {
 **Where the package can't tell what a name stands for, it stops the build,** even if there's no
 bound. Write the value out, or move the rule into a function that's given the fields. That goes for:
 - a pattern that names parts of a value, as in `(first, last) = (crack, drop)`
+- a name for a tuple, a list or a record of several fields, as in `pair = (crack, drop)`
 - a line that gives a value a type of your own, as in `late: Late = crack`, or a name that starts
   with `_`, unless that value is a literal or uses several fields
 - a `match` arm, a closure, an `every` or an `any` that names a value, unless it's inside a
@@ -266,6 +267,7 @@ as floats.
   right `from` and `to`, is only tested.
 - A field's `outside` is set exactly when its number is below or above all the logged ones, or its
   option never occurred. The range that it gives is only tested.
+- Every prediction has all of its model's strays, whatever the plan. Finding them is only tested.
 
 Finding the bounds is proved for two sample records, in proved.stet. One has every type of field,
 and is encoded by just the bounds and options that it declares. The other has two temperatures, and

@@ -57,11 +57,19 @@ fn binding_in(line: [Text], values: Values, fields: [Text]) -> (Text, List<Text>
   // A condition is false if a value doesn't fit its type, even if it's never used. So both
   // `late: Late = crack` and `_ = Late(crack)` are bounds, which writing out would lose.
   is_literal = not value.any(token => token[0].is_letter())
-  if may_be_a_check and not is_literal and Set.of(fields_named(value, fields)).size < 2 {
-    return none
-  }
+  has_several_fields = Set.of(fields_named(value, fields)).size > 1
+  if may_be_a_check and not is_literal and not has_several_fields { return none }
 
+  // After `pair = (crack, drop)`, `pair.0` would seem to be about both.
+  if has_several_fields and has_parts(unbracketed(value)) { return none }
   (name, value)
+}
+
+// Whether it's a tuple, a list or a record.
+fn has_parts(value: [Text]) -> Bool {
+  split_at(value, [","]).size > 1
+    or value is ["[", .., "]"]
+    or (value is [kind, "\{", .., "}"] and kind[0] is 'A'..='Z')
 }
 
 fn bracketed(tokens: [Text]) -> List<Text> {
