@@ -267,7 +267,8 @@ as floats.
   right `from` and `to`, is only tested.
 - A field's `outside` is set exactly when its number is below or above all the logged ones, or its
   option never occurred. The range that it gives is only tested.
-- Every prediction has all of its model's strays, whatever the plan. Finding them is only tested.
+- A prediction's `strays` are all those that training found, whatever the plan. Finding them is only
+  tested.
 
 Finding the bounds is proved for two sample records, in proved.stet. One has every type of field,
 and is encoded by just the bounds and options that it declares. The other has two temperatures, and
@@ -282,8 +283,8 @@ is accepted exactly when both are given once and are within their declared bound
   a choice, taking each field from its own column of a log, refusing a log's number by its field's
   name, and that your `report` gets each refused line with its number.
 - Tests show that a duration's cell gives the right time in either form, and that rewriting a log or
-  a plan from one to the other changes no chance, push, warning, tip or refusal. They also
-  show that a written time under a year reads back as the same time.
+  a plan from one to the other changes no chance, push, warning, tip or refusal. They also show that
+  a written time under a year reads back as the same time.
 - The proofs count a log's rows, and not its lines. That lines which ditto marks have joined are
   refused, and the others kept with their own verdicts, is tested.
 - Your record's own `where` is checked on every roast that's read, which covers open ends, steps,
