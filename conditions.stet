@@ -37,7 +37,7 @@ const comparisons: List<Text> = ["<", "<=", ">", ">=", "==", "!="]
 // The operators are tried from the loosest to the tightest.
 fn demands_of(tokens: [Text], is_negated: Bool, fields: [Text]) -> List<Demand> {
   whole: List<Demand> = [Demand { tokens, is_negated }]
-  if split_at(tokens, [";"]).size > 1 { return whole }
+  if has_lines(tokens) { return whole }
 
   for joiner in ["or", "and"] {
     parts = split_at(tokens, [joiner])

@@ -42,6 +42,9 @@ fn block_result(inside: [Text], outer: Values, fields: [Text]) -> List<Text> {
   written_out(lines[lines.size - 1], values, fields)
 }
 
+// Whether these are the lines of a block that couldn't be written out.
+fn has_lines(tokens: [Text]) -> Bool { outside_brackets(tokens).any(at => tokens[at] == ";") }
+
 const unbounded_types: List<Text> = ["Int", "F64", "Duration", "Bool"]
 
 // Reads `name = value` or `name: Type = value`.
@@ -98,7 +101,7 @@ fn item_by_item(tokens: [Text], fields: [Text]) -> List<Text>? {
 
 // Whether a name that wasn't written out could hide a bound on one of its fields.
 fn Demand.has_unknown_name(self, fields: [Text]) -> Bool {
-  if @tokens.has("=") or split_at(@tokens, [";"]).size > 1 { return true }
+  if @tokens.has("=") or has_lines(@tokens) { return true }
 
   patterns = patterns_in(@tokens).filter(pattern => has_name(pattern, fields))
   if patterns.is_empty() { return false }

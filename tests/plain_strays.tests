@@ -1,7 +1,6 @@
 // Checks what's said of strays in generated logs, against a slow version that follows the rule's
 // words in whole numbers, where nothing is rounded.
 
-import arrays
 import random
 import roast_model { Batch, Shape, read_log, train }
 
@@ -86,7 +85,9 @@ test "so am I where values are close together, and often tie or are just a width
   for _ in 0..20 {
     (start, width) = (rng.below(150) - 75, rng.below(3))
     var rows = List.filled_by(15 + rng.below(50), _ => {
-      arrays.map([0; 4], _ => Steps(start + rng.below(width + 1)))
+      var row: [Steps; 4] = [0; 4]
+      for edit steps in row { steps = start + rng.below(width + 1) }
+      row
     })
 
     for _ in 0..rng.below(12) {
