@@ -1,4 +1,4 @@
-// Checks advice on generated logs, against a slow version that follows NOTES.md's words and only
+// Checks advice on generated logs, against a slow version that follows README.md's words and only
 // asks the model for predictions.
 
 import random
