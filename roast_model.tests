@@ -136,3 +136,18 @@ data Added { x: Dial, y: Dial } where x.checked_add(y) is some(total) and total 
 test "such a name doesn't make a rule about several fields into a bound" {
   expect [complaint<EachBefore>(), complaint<Squares>(), complaint<Added>()][each(0..3)] == "none"
 }
+
+data NamedLimit { crack: Time, drop: Time, cool: Time } where {
+  limit = 12m
+  drop <= limit
+}
+
+data NamedParts { crack: Time, drop: Time, cool: Time } where {
+  (first, last) = (crack, drop)
+  first <= last
+}
+
+test "a named limit stops the build, and so do the named parts of a tuple" {
+  expect complaint<NamedLimit>().starts_with("`drop` may be bounded")
+  expect complaint<NamedParts>().starts_with("`crack` may be bounded")
+}

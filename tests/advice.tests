@@ -122,3 +122,55 @@ test "a tip takes the logged value exactly, even if a float can't hold it" {
   tips = train(ten_of(bad, 1) + ten_of(good, 9), :curved).advise(bad)
   expect tips.map(tip => tip.roast) == [good]
 }
+
+data Probes { a: F64, b: F64 } where 150.0 <= a <= 250.0, 150.0 <= b <= 250.0
+
+test "above 1, gains tie if they differ by at most a hundred-thousandth of the higher" {
+  log = [(200.0, 1), (203.0, 9), (206.0, 9), (209.0, 1)].flat_map(((both, passes)) => {
+    ten_of(Probes { a: both, b: both }, passes)
+  })
+
+  model = train(log, :curved)
+  tips = [240.0001, 240.001].map(b => {
+    model.advise(Probes { a: 240.0, b }).map(tip => (tip.field, tip.to, tip.gain.to_fixed(4)))
+  })
+
+  expect tips[0] == [("a", "203", "129.1619"), ("b", "203", "129.1626")]
+  expect tips[1] == [("b", "203", "129.1692"), ("a", "203", "129.1619")]
+}
+
+type Time = Duration where 0s <= it <= 20m
+data Times { crack: Time, development: Time, drop: Time }
+data SummedTimes { crack: Time, development: Time, drop: Time } where drop == crack + development
+
+test "a time that's the sum of two others gives tips that don't add up" {
+  times = log_of([1, 7, 9, 8, 2]).map(batch => {
+    development = batch.roast.development
+    Batch { roast: Times { crack: 9m, development, drop: 9m + development }, passed: batch.passed }
+  })
+
+  (model, plan) = (train(times, :curved), Times { crack: 9m, development: 150s, drop: 690s })
+  expect model.predict(plan).chance.to_fixed(3) == "0.227"
+  expect shown(model, plan) == [
+    "development: from 2:30 to 1:50, for a chance of 58.7%",
+    "drop: from 11:30 to 10:50, for a chance of 58.7%",
+  ]
+}
+
+test "there's no tip if the record says that one time is the sum of two others" {
+  times = log_of([1, 7, 9, 8, 2]).map(batch => {
+    development = batch.roast.development
+    roast = SummedTimes { crack: 9m, development, drop: 9m + development }
+    Batch { roast, passed: batch.passed }
+  })
+
+  (model, plan) = (train(times, :curved), SummedTimes { crack: 9m, development: 150s, drop: 690s })
+  expect model.predict(plan).chance.to_fixed(3) == "0.227" and model.advise(plan).is_empty()
+}
+
+test "of logged values that are one float, a tip takes the first that isn't dropped" {
+  (odd, usual) = (Precise { depth: 1.000000000000000002 }, Precise { depth: 1.000000000000000001 })
+  bad = Precise { depth: 1.5 }
+  log = [Batch { roast: odd, passed: true }] + ten_of(usual, 9) + ten_of(bad, 1)
+  expect train(log, each(Shape.all)).advise(bad).map(tip => tip.roast) == [usual]
+}

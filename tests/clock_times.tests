@@ -125,3 +125,10 @@ test "a point or a sign anywhere else is refused" {
   time = each("1:50.", "1:5.5", "1:60.0", "1.5:30", "1:-30", "--0:30", "+1:50")
   expect complaint(time) == "development: \"{time}\" isn't a duration, such as 9:30 or 9m30s"
 }
+
+test "the only bare number is 0, and digits past the ninth place are dropped before rounding" {
+  expect plan_of(each("0", "0:00", "-0:00.0000000001")) == Roast { development: 0s }
+  expect complaint("1") == `development: "1" isn't a duration, such as 9:30 or 9m30s`
+  expect complaint("-0:00.0000001")
+    == "development: -0:00.000001 is outside its bounds, 0:00 to 6:00"
+}

@@ -100,3 +100,31 @@ test "whatever the logs, no value gets a lower push than both a smaller and a la
     expect pushes[1] >= min(pushes[0], pushes[2]) - 1e-9 * max(pushes[1].abs(), 1.0)
   }
 }
+
+data Timed { development: Duration } where 0s <= development <= 6m
+
+// Twenty batches at each time, of which this many passed.
+fn curve_through(groups: [(Duration, Int)]) -> Model<Timed> {
+  log = groups.flat_map(((development, passes)) => {
+    List.filled_by(20, at => Batch { roast: Timed { development }, passed: at < passes })
+  })
+
+  train(log, :curved)
+}
+
+test "a curve can't follow a cliff, and gives no warning of it" {
+  model = curve_through([(70s, 0), (80s, 19), (90s, 19), (120s, 18), (150s, 17), (180s, 16)])
+  plan = Timed { development: 70s }
+  prediction = model.predict(plan)
+  expect prediction.chance.to_fixed(3) == "0.367"
+  expect prediction.pushes[0].outside is none and prediction.strays.is_empty()
+  expect model.advise(plan).map(tip => tip.to) == ["2:00"]
+}
+
+test "a curve can't follow a dip, and gives no warning of it" {
+  (model, plan) = (curve_through([(1m, 18), (3m, 0), (5m, 18)]), Timed { development: 3m })
+  prediction = model.predict(plan)
+  expect prediction.chance.to_fixed(3) == "0.600"
+  expect prediction.pushes[0].outside is none and prediction.strays.is_empty()
+  expect model.advise(plan).is_empty()
+}

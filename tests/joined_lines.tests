@@ -120,3 +120,8 @@ test "ditto marks in different columns still fail the whole log" {
     kind: :wrong_cell_count,
   }
 }
+
+test "joined lines pass for a note if one of them also lacks a cell" {
+  log = "development,end,note,passed\n1:12,216,\"\n1:44,207,\",yes"
+  expect read_log<Roast>(log) == [batch(72s, 216.0, true)]
+}

@@ -129,3 +129,20 @@ test "a line is reported by its number in the file, even if it's empty or follow
     "line 6: charge: 912 is outside its bounds, 150 to 250",
   ]
 }
+
+test "a line with only a space fails the whole log" {
+  log = "charge,origin,passed\n200,kenya,yes\n \n190,brazil,no\n"
+  expect read_log_skipping<Roast>(log, _ => {}) fails csv.ParseError {
+    line: 3,
+    kind: :wrong_cell_count,
+  }
+}
+
+data Timed { development: Duration } where 0s <= development <= 6m
+
+test "a log that's cut short in its last cell is read as a shorter value" {
+  expect read_log<Timed>("passed,development\nno,1m10s\nyes,1m") == [
+    Batch { roast: Timed { development: 70s }, passed: false },
+    Batch { roast: Timed { development: 60s }, passed: true },
+  ]
+}

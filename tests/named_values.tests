@@ -49,3 +49,21 @@ test "a step is still a step, and names its field" {
   expect outcome<Stepped>("9:00", "11:00") == "[0.45, 0.55]"
   expect outcome<Stepped>("9:00", "11:01").starts_with("drop: breaks the rule")
 }
+
+type Origin = brazil | kenya
+
+data ByOrigin { crack: Time, drop: Time, cool: Time, origin: Origin } where {
+  limit = match origin {
+    :kenya => 4m
+    :brazil => 3m
+  }
+
+  drop - crack <= limit
+}
+
+test "a name can stand for a match, whose arms aren't taken for a block's lines" {
+  cells: List<(Text, Text)> = [("crack", "9:00"), ("cool", "13:00"), ("origin", "kenya")]
+  expect encode(read_roast<ByOrigin>(cells + [("drop", "11:00")])) == [0.45, 0.55, 0.65, 0.0, 1.0]
+  expect read_roast<ByOrigin>(cells + [("drop", "14:00")]) fails refusal
+    and refusal.field == "ByOrigin"
+}

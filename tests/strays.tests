@@ -1,6 +1,6 @@
 // What a prediction says of logged values that are far from all the usual ones.
 
-import roast_model { Batch, Setting, Shape, Stray, train }
+import roast_model { Batch, Setting, Shape, Stray, read_log_skipping, train }
 import ./tasting { ten_of }
 
 data Timed { development: Duration } where 0s <= development <= 6m
@@ -90,4 +90,27 @@ test "distances are those of the numbers as they're written, and not of their fl
   (usual, odd) = each((0.3, 0.30000000000000004), (0.0, 5e-324))
   expect last_lines(burner_log([(usual, 19, 9), (odd, 1, 0)]), plan)
     == "check the logs: gas has a stray {odd} (usually {usual})"
+}
+
+data Ended { development: Duration, end: F64 } where 0s <= development <= 20m, 150.0 <= end <= 250.0
+
+test "strays come in the record's order, after the warnings, and a skipped line gives none" {
+  var log = "development,end,passed\n"
+  for batch in log_with([]) { log.add("{batch.roast.development},208,{batch.passed}\n") }
+  log.add("6:00,208,no\n1:50,180,yes\n9:00,912,yes\n")
+
+  var skipped = List<Int>()
+  model = train(read_log_skipping<Ended>(log, refused => skipped.push(refused.line)), :curved)
+  plan = Ended { development: 70s, end: 212.0 }
+  expect skipped == [54]
+  expect "{model.predict(plan)}" == """
+    chance of a pass: 19.9% (the average batch: 76.5%)
+       -2.23  development
+       -0.34  end (logged only from 180 to 208)
+    check the logs: development has a stray 6:00 (usually 1:10 to 2:30)
+    check the logs: end has a stray 180 (usually 208)
+    """
+
+  expect model.advise(plan).map(tip => "{tip}")
+    == ["development: from 1:10 to 1:50, for a chance of 69.7%"]
 }
