@@ -4,6 +4,11 @@
 
 part named_values
 
+import ./tokens {
+  bracketed, fields_named, interpolated, only_field_named, outside_brackets, reach, split_at,
+  tokens_of, unbracketed,
+}
+
 // Returns the fields that `source` may put a bound on by themselves. A comparison of several
 // fields, such as `crack <= drop`, is no bound. Nor is a gap or a step, such as `fan != 3` or
 // `fan % 5 == 0`. Anything else that's said of just one field may be, and so may any field
@@ -11,11 +16,10 @@ part named_values
 pub fn bounded_fields(source: Str, fields: [Text]) -> List<Text> {
   var bounded = List<Text>()
   for demand in demands_of(written_out(tokens_of(source), Values(), fields), false, fields) {
-    named = fields_named(demand.tokens, fields)
     if demand.has_unknown_name(fields) {
-      for field in named { bounded.push_unique(field) }
-    } else if named is [first, ..] and named.all(name => name == first) {
-      if named.size > 1 or not demand.is_never_a_bound(first) { bounded.push_unique(first) }
+      for field in fields_named(demand.tokens, fields) { bounded.push_unique(field) }
+    } else if only_field_named(demand.tokens, fields) is some(field) {
+      if not demand.is_never_a_bound(field) { bounded.push_unique(field) }
     }
   }
 
@@ -24,9 +28,7 @@ pub fn bounded_fields(source: Str, fields: [Text]) -> List<Text> {
 
 // Returns the field that `source` is about, if it names just one.
 pub fn only_field(source: Str, fields: [Text]) -> Text? {
-  named = fields_named(written_out(tokens_of(source), Values(), fields), fields)
-  first = try named.first()
-  if named.all(name => name == first) { first } else { none }
+  only_field_named(written_out(tokens_of(source), Values(), fields), fields)
 }
 
 // A part of a condition that has to be true by itself, or if it's negated, false.
@@ -67,134 +69,13 @@ fn demands_of(tokens: [Text], is_negated: Bool, fields: [Text]) -> List<Demand> 
   })
 }
 
-// A name that's followed by a parenthesis is a function's, even if a field has it too.
-fn fields_named(tokens: [Text], fields: [Text]) -> List<Text> {
-  var named = List<Text>()
-  for at, token in tokens {
-    if fields.has(token) and tokens[at + 1..] is not ["(", ..] { named.push(token) }
-    if token.starts_with("\"") {
-      named += interpolated(token).filter(word => fields.has(word))
-    }
-  }
-
-  named
-}
-
-// Returns the tokens that are in a string's braces.
-fn interpolated(string: Str) -> List<Text> {
-  string.replace(`\{`, "").split('{').list()[1..].flat_map(rest => tokens_of(rest.cut('}').0))
-}
-
+// Whether it's a gap, a step or a test for NaN or infinity, each of which names its field once.
 fn Demand.is_never_a_bound(self, field: Text) -> Bool {
+  if fields_named(@tokens, [field]).size > 1 { return false }
   if @is_negated { return @tokens == [field, ".is_nan", "(", ")"] }
   if @tokens == [field, ".is_finite", "(", ")"] { return true }
   if split_at(@tokens, ["!="]) is [left, right] { return left == [field] or right == [field] }
   split_at(@tokens, ["=="]) is [left, _]
     and split_at(unbracketed(left), ["%"]) is [value, _]
     and value.has(field)
-}
-
-// Drops any parentheses or braces that are around all the rest.
-fn unbracketed(tokens: [Text]) -> List<Text> {
-  var bare = tokens
-  while bare is ["(", .., ")"] | ["\{", .., "}"] and outside_brackets(bare).is_empty() {
-    bare = bare[1..bare.size - 1]
-  }
-
-  bare
-}
-
-// Splits at each of these operators that isn't inside brackets.
-fn split_at(tokens: [Text], operators: [Text]) -> List<List<Text>> {
-  var parts = List<List<Text>>(), start = 0
-  for at in outside_brackets(tokens) {
-    if operators.has(tokens[at]) {
-      parts.push(tokens[start..at])
-      start = at + 1
-    }
-  }
-
-  parts.push(tokens[start..])
-  parts
-}
-
-// Returns the positions of the tokens that aren't brackets, or inside any. What an `if` or a
-// `match` tests counts as being inside, since an `and` there doesn't join two demands.
-fn outside_brackets(tokens: [Text]) -> List<Size> {
-  var positions = List<Size>(), depth = 0, is_in_test = false
-  for at, token in tokens {
-    if depth == 0 and token is "if" | "match" | "\{" { is_in_test = token != "\{" }
-    match token {
-      "(" | "[" | "\{" => depth += 1
-      ")" | "]" | "}" => depth -= 1
-      else => if depth == 0 and not is_in_test { positions.push(at) }
-    }
-  }
-
-  positions
-}
-
-// Both `@fan` and `self.fan` become `fan`. A line break that ends a statement becomes `;`.
-fn tokens_of(source: Str) -> List<Text> {
-  var tokens = List<Text>(), at = 0, is_new_line = false
-  while at < source.size {
-    end = token_end(source.bytes, at)
-    token = source.bytes[at..end].utf8_lossy()
-    at = end
-    if token == "\n" { is_new_line = true }
-    if token.is_blank() or token == "@" { continue }
-
-    if is_new_line and tokens is [.., last] and can_end(last) and can_start(token) {
-      tokens.push(";")
-    }
-
-    is_new_line = false
-    if token.starts_with(".") and tokens is [.., "self"] {
-      tokens[tokens.size - 1] = token[1..]
-    } else {
-      tokens.push(token)
-    }
-  }
-
-  tokens
-}
-
-const joining_words: List<Text> = ["and", "or", "is", "in", "else", "catch"]
-
-// These say whether a statement can end or start with a token. The source lacks the indentation of
-// its first line, so that can't tell us where one does.
-fn can_end(token: Text) -> Bool {
-  last = token[token.size - 1]
-  (name_bytes.has(last) or ")]}\"'`".has(last))
-    and not (joining_words.has(token) or token is "not" | "if" | "match")
-}
-
-fn can_start(token: Text) -> Bool {
-  (name_bytes.has(token[0]) or "([\{\"'`:~".has(token[0]) or token == "-")
-    and not joining_words.has(token)
-}
-
-const name_bytes = ascii_set_where(byte => byte.is_letter() or byte.is_digit() or byte == '_')
-const sign_bytes = ascii_set("<>=!")
-
-// A member keeps its dot, and a case or a label its colon, so that none is taken for a field. A
-// minus keeps the space after it, which tells subtraction from a sign.
-fn token_end(source: [u8], start: Size) -> Size {
-  first = source[start]
-  if source[start..] is ['.', '.', '=', ..] { return start + 3 }
-  if source[start..] is ['.', '.', ..] | ['-', ' ', ..] { return start + 2 }
-  if name_bytes.has(first) or first is '.' | ':' {
-    end = source.skip(start + 1, name_bytes)
-    return if source[end..].starts_with(":") { end + 1 } else { end }
-  }
-
-  if sign_bytes.has(first) { return source.skip(start, sign_bytes) }
-  if first is not '"' | '\'' | '`' { return start + 1 }
-
-  var at = start + 1
-  while at < source.size and source[at] != first {
-    at += if source[at] == '\\' and first != '`' { 2 } else { 1 }
-  }
-
-  min(at + 1, source.size)
 }

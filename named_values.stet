@@ -75,11 +75,6 @@ fn has_parts(value: [Text]) -> Bool {
     or (value is [kind, "\{", .., "}"] and kind[0] is 'A'..='Z')
 }
 
-fn bracketed(tokens: [Text]) -> List<Text> {
-  bare = unbracketed(tokens)
-  if bare.size == 1 { bare } else { ["("] + bare + [")"] }
-}
-
 // Writes out `[a, b].all(v => v < 5)` or `every v in [a, b] { v < 5 }` as `(a < 5) and (b < 5)`,
 // and an `any` with `or`. Returns none for anything else.
 fn item_by_item(tokens: [Text], fields: [Text]) -> List<Text>? {
@@ -146,18 +141,4 @@ fn has_name(pattern: [Text], fields: [Text]) -> Bool {
 fn names_whole_value(pattern: [Text]) -> Bool {
   pattern is [name] | ["some", "(", name, ")"] | ["not", "some", "(", name, ")"]
     and name[0] is 'a'..='z'
-}
-
-// Counts the tokens before the first stop that isn't inside brackets, or before a closing bracket
-// that they didn't open.
-fn reach(tokens: [Text], stops: [Text]) -> Size {
-  var depth = 0
-  for at, token in tokens {
-    if depth == 0 and stops.has(token) { return at }
-    if token is "(" | "[" | "\{" { depth += 1 }
-    if token is ")" | "]" | "}" { depth -= 1 }
-    if depth < 0 { return at }
-  }
-
-  tokens.size
 }
