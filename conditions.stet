@@ -2,12 +2,11 @@
 // range. Any other condition is either a rule that can't matter to scaling, or may be a bound whose
 // value we can't learn, and only its source tells the two apart.
 
-part named_values
-
+import ./named_values { has_unknown_result, item_by_item, written_out }
 import ./tokens {
-  bracketed, fields_named, interpolated, only_field_named, outside_brackets, reach, split_at,
-  tokens_of, unbracketed,
+  comparisons, fields_named, only_field_named, outside_brackets, split_at, tokens_of, unbracketed,
 }
+import ./unknown_names { may_hide_a_bound }
 
 // Returns the fields that `source` may put a bound on by themselves. A comparison of several
 // fields, such as `crack <= drop`, is no bound. Nor is a gap or a step, such as `fan != 3` or
@@ -15,8 +14,8 @@ import ./tokens {
 // that's beside a name which can't be written out.
 pub fn bounded_fields(source: Str, fields: [Text]) -> List<Text> {
   var bounded = List<Text>()
-  for demand in demands_of(written_out(tokens_of(source), Values(), fields), false, fields) {
-    if demand.has_unknown_name(fields) {
+  for demand in demands_of(written_out(tokens_of(source), fields), false, fields) {
+    if has_unknown_result(demand.tokens) or may_hide_a_bound(demand.tokens, fields) {
       for field in fields_named(demand.tokens, fields) { bounded.push_unique(field) }
     } else if only_field_named(demand.tokens, fields) is some(field) {
       if not demand.is_never_a_bound(field) { bounded.push_unique(field) }
@@ -28,18 +27,16 @@ pub fn bounded_fields(source: Str, fields: [Text]) -> List<Text> {
 
 // Returns the field that `source` is about, if it names just one.
 pub fn only_field(source: Str, fields: [Text]) -> Text? {
-  only_field_named(written_out(tokens_of(source), Values(), fields), fields)
+  only_field_named(written_out(tokens_of(source), fields), fields)
 }
 
 // A part of a condition that has to be true by itself, or if it's negated, false.
 data Demand { tokens: List<Text>, is_negated: Bool }
 
-const comparisons: List<Text> = ["<", "<=", ">", ">=", "==", "!="]
-
 // The operators are tried from the loosest to the tightest.
 fn demands_of(tokens: [Text], is_negated: Bool, fields: [Text]) -> List<Demand> {
   whole: List<Demand> = [Demand { tokens, is_negated }]
-  if has_lines(tokens) { return whole }
+  if has_unknown_result(tokens) { return whole }
 
   for joiner in ["or", "and"] {
     parts = split_at(tokens, [joiner])

@@ -124,6 +124,23 @@ test "a pattern with no name, or a whole value's name in a wider rule, is no bou
   ) == ""
 }
 
+test "a pattern that only unwraps a value is no bound" {
+  expect bounded("ratio(x, y) is some(r) and x <= y") == ""
+  expect bounded("holds(x, v => v <= y) is some(r)") == "x y"
+}
+
+test "a line that can't be followed alone is followed once a list's item is written into it" {
+  expect bounded("[x + y].all(v => \{ low: Low = v; low <= 5 })") == ""
+
+  // That's only so while it's in its block's braces, which a name for the block doesn't keep.
+  expect bounded("[x + y].all(v => \{ w = \{ low: Low = v; low }; w <= 5 })") == "x y"
+}
+
+test "a line break that's taken for the end of a line may bound any field beside it" {
+  (before, after) = each(("", ""), ("x != 3 and (", ")"), ("[", "].all(v => v)"))
+  expect bounded("{before}every\n  u in [x + y] \{ u < 5 } or x < y{after}") == "x y"
+}
+
 test "a name isn't confused with a type, a function or a line that goes on" {
   expect bounded("\{ gap: Low = y - x; least: Low = 1; gap >= least }") == ""
   expect bounded("\{ max = y; max(x, 1) <= 5 and x < max }") == "x"

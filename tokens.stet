@@ -25,6 +25,8 @@ pub fn tokens_of(source: Str) -> List<Text> {
   tokens
 }
 
+pub const comparisons: List<Text> = ["<", "<=", ">", ">=", "==", "!="]
+
 const joining_words: List<Text> = ["and", "or", "is", "in", "else", "catch"]
 
 // These say whether a statement can end or start with a token. The source lacks the indentation of
