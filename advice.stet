@@ -2,6 +2,8 @@
 
 part of roast_model
 
+import ./coverage { usual_batches }
+
 // A change to one number of a plan. `from` and `to` are written as in a refusal, and `gain` is how
 // much the change raises that field's push.
 pub data Tip<R> { field: Text, from: Text, to: Text, gain: F64, roast: R, prediction: Prediction }
@@ -112,14 +114,6 @@ fn Model.borrowing<R: Owned + record of Setting>(self, plan: R, at: Size, batch:
   }) catch Unmet(_) {
     none
   }
-}
-
-// Returns the positions of the numbers from the lowest to the highest, without a twentieth at each
-// end. That keeps one odd batch from becoming a recipe.
-fn usual_batches(numbers: [F64]) -> List<Size> {
-  odd = unusual_at_each_end(numbers.size)
-  order = List.filled_by(numbers.size, at => (numbers[at], at)).sorted_by(pair => pair.0)
-  order[odd..order.size - odd].map(pair => pair.1)
 }
 
 // Returns the position of the first number that ties for the highest.

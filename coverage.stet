@@ -1,9 +1,13 @@
-// Keeps what the logs covered of each field, to warn of a plan that goes beyond it.
+// Keeps what the logs covered of each field, for warnings, strays and tips to go by.
 
+import sorted
 import ./encoding { Field, Value, written }
 
-// A number's lowest and highest logged values, or whether each option occurred.
-pub type Coverage = numbers(low: F64, high: F64, unit: Text) | options(occurred: List<Bool>)
+// Where a number's logged values lie, or whether each option occurred.
+pub type Coverage = numbers(all: Span, usual: Span, unit: Text) | options(occurred: List<Bool>)
+
+// Both ends are values that were logged.
+pub data Span { low: F64, high: F64 }
 
 // Why the logs can't vouch for a field's value. The unit is "s" for a duration.
 pub type Outside = logged_only(low: F64, high: F64, unit: Text) | never_logged
@@ -37,16 +41,44 @@ pub fn coverage_of(field: Field, logged: [Value]) -> Coverage {
         if number > high { high = number }
       }
 
-      :numbers(low, high, bounds.unit)
+      :numbers(Span { low, high }, usual_span(logged), bounds.unit)
     }
     :choice(options) => :options(List.filled_by(options.size, at => logged.has(:option(at))))
   }
 }
 
+// Returns the ranks of the first and last usual values among a number's sorted ones. A twentieth is
+// dropped from each end, so that one odd batch neither hides itself nor becomes a recipe.
+fn usual_ranks(count: Size) -> (Size, Size) {
+  require count > 0
+
+  dropped = count / 20
+  (dropped, count - 1 - dropped)
+}
+
+// Training only needs the two ends, which is quicker than a sort.
+fn usual_span(logged: [Value]) -> Span {
+  var numbers = logged.map(value => value.as_number())
+  (first, last) = usual_ranks(numbers.size)
+  Span { low: nth_lowest(edit numbers, first), high: nth_lowest(edit numbers, last) }
+}
+
+fn nth_lowest(edit numbers: [F64], nth: Size) -> F64 {
+  sorted.select_nth(edit numbers, nth, (a, b) => a < b)
+  numbers[nth]
+}
+
+// Returns the positions of the batches whose numbers are usual, from the lowest to the highest.
+pub fn usual_batches(numbers: [F64]) -> List<Size> {
+  (first, last) = usual_ranks(numbers.size)
+  order = List.filled_by(numbers.size, at => (numbers[at], at)).sorted_by(pair => pair.0)
+  order[first..=last].map(pair => pair.1)
+}
+
 // A number's ends were both logged, and nothing was logged beyond them.
 pub spec fn Coverage.describes(self, logged: [Value]) -> Bool {
   match self {
-    :numbers(low, high, _) => logged.has(:number(low))
+    :numbers(Span { low, high }, _, _) => logged.has(:number(low))
       and logged.has(:number(high))
       and every value in logged { value is :number(number) and low <= number <= high }
     :options(occurred) => logged.all(value => value is :option(_))
@@ -56,14 +88,14 @@ pub spec fn Coverage.describes(self, logged: [Value]) -> Bool {
 
 // Whether a number has at least three different values, which it takes to show a curve.
 pub fn Coverage.has_middle(self, logged: [Value]) -> Bool {
-  :numbers(low, high, _) = self else return false
+  :numbers(Span { low, high }, _, _) = self else return false
   logged.any(value => low < value.as_number() < high)
 }
 
 // Returns none if the value is within the logs.
 pub fn Coverage.outside(self, value: Value) -> Outside? {
   match self {
-    :numbers(low, high, unit) => if low <= value.as_number() <= high {
+    :numbers(Span { low, high }, _, unit) => if low <= value.as_number() <= high {
       none
     } else {
       :logged_only(low, high, unit)

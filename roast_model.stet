@@ -8,7 +8,7 @@ import ./coverage { Coverage, coverage_of }
 import ./encoding
 import ./regression { Example }
 import ./scoring { Scorer }
-import ./strays { farthest_stray, unusual_at_each_end }
+import ./strays { farthest_stray }
 
 pub type Refusal = encoding.Refusal
 pub type Reason = encoding.Reason
@@ -73,27 +73,18 @@ pub fn train<R: record of Setting>(batches: [Batch<R>], shape: Shape = :straight
   if batches.all(batch => batch.passed) { fail :none_failed }
 
   logged = Each<R, List> { for part<F> => batches.map(batch => batch.roast[part]) }
-  var coverages = List<Coverage>(), curved = List<Size>()
+  var coverages = List<Coverage>(), strays = List<Stray>(), curved = List<Size>()
   for part<F> in R {
     values = logged[part].map(setting => setting.value())
     covered = coverage_of(fields_of<R>[part.index], values)
     if shape == :curved and covered.has_middle(values) { curved.push(part.index) }
+    if farthest_stray(part.name, covered) is some(stray) { strays.push(stray) }
     coverages.push(covered)
   }
 
   examples = batches.map(batch => Example { columns: encode(batch.roast), passed: batch.passed })
   scorer = Scorer.learn(fields_of<R>, examples, curved)
-  Model { scorer, coverages, strays: strays_in(batches), logged }
-}
-
-fn strays_in<R: record of Setting>(batches: [Batch<R>]) -> List<Stray> {
-  var found = List<Stray>()
-  for part<F> in R {
-    values = batches.map(batch => batch.roast[part].value())
-    if farthest_stray(fields_of<R>[part.index], values) is some(stray) { found.push(stray) }
-  }
-
-  found
+  Model { scorer, coverages, strays, logged }
 }
 
 spec fn Model.keeps<R: record of Setting>(self, batches: [Batch<R>]) -> Bool {

@@ -1,8 +1,8 @@
 // Finds a logged value that's so far from a number's usual ones that it may be a slip.
 
 import big { Integer }
-import sorted
-import ./encoding { Field, Value, written }
+import ./coverage { Coverage }
+import ./encoding { written }
 
 // `value` is the field's farthest stray, and `low` and `high` are the ends of its usual range. The
 // unit is "s" for a duration.
@@ -16,28 +16,15 @@ Stray is Shown {
   }
 }
 
-// How many of a number's sorted values are dropped from each end, to leave the usual ones.
-pub fn unusual_at_each_end(batch_count: Size) -> Size { batch_count / 20 }
+// A stray is beyond the usual range by more than that range's width. Returns the farthest, and the
+// lower on a tie.
+pub fn farthest_stray(field: Str, covered: Coverage) -> Stray? {
+  :numbers(all, usual, unit) = covered else return none
 
-// `logged` has the field's value in each batch, and isn't empty. A stray is beyond the usual range
-// by more than that range's width. Returns the farthest, and the lower on a tie.
-pub fn farthest_stray(field: Field, logged: [Value]) -> Stray? {
-  :number(bounds) = field.kind else return none
-
-  var numbers = logged.map(value => value.as_number())
-  (last, odd) = (numbers.size - 1, unusual_at_each_end(numbers.size))
-  (low, high) = (nth_lowest(edit numbers, odd), nth_lowest(edit numbers, last - odd))
-  (lowest, highest) = (nth_lowest(edit numbers, 0), nth_lowest(edit numbers, last))
-
-  (below, above) = (distance(lowest, low), distance(high, highest))
-  (value, beyond) = if below.compare(above) >= 0 { (lowest, below) } else { (highest, above) }
-  if beyond.compare(distance(low, high)) <= 0 { return none }
-  Stray { field: field.name, value, low, high, unit: bounds.unit }
-}
-
-fn nth_lowest(edit numbers: [F64], nth: Size) -> F64 {
-  sorted.select_nth(edit numbers, nth, (a, b) => a < b)
-  numbers[nth]
+  (below, above) = (distance(all.low, usual.low), distance(usual.high, all.high))
+  (value, beyond) = if below.compare(above) >= 0 { (all.low, below) } else { (all.high, above) }
+  if beyond.compare(distance(usual.low, usual.high)) <= 0 { return none }
+  Stray { field, value, low: usual.low, high: usual.high, unit }
 }
 
 // This goes by the digits that the numbers are written with, since subtracting their floats would
