@@ -10,7 +10,7 @@ pub data Tip<R> { field: Text, from: Text, to: Text, gain: F64, roast: R, predic
 
 Tip<R> is Shown {
   fn text(self) -> Text {
-    "{@field}: from {@from} to {@to}, for a chance of {scoring.percent(@prediction.chance)}"
+    "{@field}: from {@from} to {@to}, for a chance of {predictions.percent(@prediction.chance)}"
   }
 }
 

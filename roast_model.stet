@@ -6,15 +6,16 @@ part records, cells, logs, advice
 
 import ./coverage { Coverage, coverage_of }
 import ./encoding
+import ./predictions { prediction_from }
 import ./regression { Example }
 import ./scoring { Scorer }
-import ./strays { farthest_stray }
+import ./strays { strays_in }
 
 pub type Refusal = encoding.Refusal
 pub type Reason = encoding.Reason
 pub type Bounds = encoding.Bounds
-pub type Prediction = scoring.Prediction
-pub type Push = scoring.Push
+pub type Prediction = predictions.Prediction
+pub type Push = predictions.Push
 pub type Outside = coverage.Outside
 pub type Stray = strays.Stray
 
@@ -73,18 +74,17 @@ pub fn train<R: record of Setting>(batches: [Batch<R>], shape: Shape = :straight
   if batches.all(batch => batch.passed) { fail :none_failed }
 
   logged = Each<R, List> { for part<F> => batches.map(batch => batch.roast[part]) }
-  var coverages = List<Coverage>(), strays = List<Stray>(), curved = List<Size>()
+  var coverages = List<Coverage>(), curved = List<Size>()
   for part<F> in R {
     values = logged[part].map(setting => setting.value())
     covered = coverage_of(fields_of<R>[part.index], values)
     if shape == :curved and covered.has_middle(values) { curved.push(part.index) }
-    if farthest_stray(part.name, covered) is some(stray) { strays.push(stray) }
     coverages.push(covered)
   }
 
   examples = batches.map(batch => Example { columns: encode(batch.roast), passed: batch.passed })
   scorer = Scorer.learn(fields_of<R>, examples, curved)
-  Model { scorer, coverages, strays, logged }
+  Model { scorer, coverages, strays: strays_in(fields_of<R>, coverages), logged }
 }
 
 spec fn Model.keeps<R: record of Setting>(self, batches: [Batch<R>]) -> Bool {
@@ -123,8 +123,9 @@ pub fn Model.predict<R: record of Setting>(self, plan: R) -> Prediction {
   claim identical(result.strays, @strays)
 
   values = values_of(plan)
-  outside = List.filled_by(values.size, at => @coverages[at].outside(values[at]))
-  @scorer.predict(fields_of<R>, encoding.encode(fields_of<R>, values), outside, @strays)
+  var pushes = @scorer.pushes(fields_of<R>, encoding.encode(fields_of<R>, values))
+  for at, edit push in pushes { push.outside = @coverages[at].outside(values[at]) }
+  prediction_from(@scorer.baseline, pushes, @strays)
 }
 
 // Makes a roast from pairs of a field's name and its value as text, such as a form or a sensor

@@ -2,7 +2,7 @@
 
 import big { Integer }
 import ./coverage { Coverage }
-import ./encoding { written }
+import ./encoding { Field, written }
 
 // `value` is the field's farthest stray, and `low` and `high` are the ends of its usual range. The
 // unit is "s" for a duration.
@@ -16,9 +16,19 @@ Stray is Shown {
   }
 }
 
+// Returns a stray for each number that has any, in the order of the fields.
+pub fn strays_in(fields: [Field], coverages: [Coverage]) -> List<Stray> {
+  var found = List<Stray>()
+  for at, covered in coverages {
+    if farthest_stray(fields[at].name, covered) is some(stray) { found.push(stray) }
+  }
+
+  found
+}
+
 // A stray is beyond the usual range by more than that range's width. Returns the farthest, and the
 // lower on a tie.
-pub fn farthest_stray(field: Str, covered: Coverage) -> Stray? {
+fn farthest_stray(field: Str, covered: Coverage) -> Stray? {
   :numbers(all, usual, unit) = covered else return none
 
   (below, above) = (distance(all.low, usual.low), distance(usual.high, all.high))
