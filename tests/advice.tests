@@ -1,29 +1,30 @@
 import roast_model { Batch, Model, Setting, Shape, train }
-import ./sample
-import ./tasting { Roast, log_of, ten_of }
+import ./helpers { ten_of }
+import ./tasting { Tasting, fifty_batches, fifty_of, log_of }
 
 fn shown<R: Owned + record of Setting>(model: Model<R>, plan: R) -> List<Text> {
   model.advise(plan).map(tip => "{tip}")
 }
 
 test "a plan gets a tip toward the sweet spot, unless it's there already" {
-  model = train(log_of([1, 7, 9, 8, 2]), :curved)
-  expect shown(model, Roast { development: 150s })
+  model = train(fifty_batches(), :curved)
+  expect shown(model, Tasting { development: 150s })
     == ["development: from 2:30 to 1:50, for a chance of 85.6%"]
-  expect shown(model, Roast { development: 110s }).is_empty()
+  expect shown(model, Tasting { development: 110s }).is_empty()
 }
 
 test "a straight model gives no tip for a gain of 0.45, but does for one of 0.504" {
-  model = train(log_of([1, 7, 9, 8, 2]))
-  expect shown(model, Roast { development: 70s }).is_empty()
-  expect shown(model, Roast { development: 61s }).is_empty()
-  expect shown(model, Roast { development: 60s })
+  model = train(fifty_batches())
+  expect shown(model, Tasting { development: 70s }).is_empty()
+  expect shown(model, Tasting { development: 61s }).is_empty()
+  expect shown(model, Tasting { development: 60s })
     == ["development: from 1:00 to 2:30, for a chance of 59.5%"]
 }
 
 test "the largest gain comes first" {
-  model = train(log_of([1, 7, 9, 8, 2], end: 206.0) + log_of([0, 3, 6, 4, 1], end: 212.0), :curved)
-  plan = Roast { development: 130s, end: 212.0 }
+  cooler = fifty_of(development => Tasting { development, end: 206.0 })
+  model = train(cooler + log_of([0, 3, 6, 4, 1], end: 212.0), :curved)
+  plan = Tasting { development: 130s, end: 212.0 }
   expect model.predict(plan).chance.to_fixed(4) == "0.4297"
   expect shown(model, plan) == [
     "end: from 212 to 206, for a chance of 76.2%",
@@ -32,12 +33,12 @@ test "the largest gain comes first" {
 }
 
 test "one odd batch doesn't become the recipe" {
-  odd = Roast { development: 340s }
+  odd = Tasting { development: 340s }
   model = train(log_of([1, 3, 5, 7, 9]) + [Batch { roast: odd, passed: true }], :curved)
-  expect model.predict(Roast { development: 70s }).chance.to_fixed(4) == "0.1681"
-  expect model.advise(Roast { development: 70s })
+  expect model.predict(Tasting { development: 70s }).chance.to_fixed(4) == "0.1681"
+  expect model.advise(Tasting { development: 70s })
       .map(tip => (tip.field, tip.roast, tip.prediction.chance.to_fixed(4)))
-    == [("development", Roast { development: 150s }, "0.8153")]
+    == [("development", Tasting { development: 150s }, "0.8153")]
 
   prediction = model.predict(odd)
   expect prediction.chance.to_fixed(4) == "0.9966"
@@ -48,13 +49,13 @@ test "a twentieth is dropped from each end, rounded down" {
   (count, dropped) = each((19, 0), (20, 1), (39, 1), (40, 2))
   for is_longer_better in [true, false] {
     model = train(List.filled_by(count, at => Batch {
-      roast: Roast { development: 100s + at * 1s },
+      roast: Tasting { development: 100s + at * 1s },
       passed: (at >= count / 2) == is_longer_better,
     }))
 
     best = if is_longer_better { count - 1 - dropped } else { dropped }
-    expect model.advise(Roast { development: 100s + count / 2 * 1s }).map(tip => tip.roast)
-      == [Roast { development: 100s + best * 1s }]
+    expect model.advise(Tasting { development: 100s + count / 2 * 1s }).map(tip => tip.roast)
+      == [Tasting { development: 100s + best * 1s }]
   }
 }
 
@@ -80,7 +81,7 @@ test "a tip keeps the record's rules, with the plan's other settings as they are
 }
 
 test "a choice gets no tip, however much it hurts" {
-  honey = Roast { development: 70s, process: :honey }
+  honey = Tasting { development: 70s, process: :honey }
   model = train(log_of([9]) + ten_of(honey, 0), each(Shape.all))
   expect model.predict(honey).pushes[2].log_odds < -1.0 and model.advise(honey).is_empty()
 }
@@ -89,18 +90,18 @@ test "of two values that tie, the lower is taken" {
   (outer, inner) = (each(0..=3), each(7..=10))
   log = log_of([outer, inner, inner, outer])
   for batches in [log, log.reversed()] {
-    tips = train(batches, :curved).advise(Roast { development: 130s })
-    expect tips.map(tip => tip.roast) == [Roast { development: 90s }]
+    tips = train(batches, :curved).advise(Tasting { development: 130s })
+    expect tips.map(tip => tip.roast) == [Tasting { development: 90s }]
   }
 }
 
 test "a value that's better by a little more than a tie is taken, though it's the higher" {
   // The longest batches are a millisecond late, which tilts the curve.
-  log = log_of([1, 9, 9]) + ten_of(Roast { development: 130s + 1ms }, 1)
+  log = log_of([1, 9, 9]) + ten_of(Tasting { development: 130s + 1ms }, 1)
   model = train(log, :curved)
-  pushes = [90s, 110s].map(development => model.predict(Roast { development }).pushes[0].log_odds)
+  pushes = [90s, 110s].map(development => model.predict(Tasting { development }).pushes[0].log_odds)
   expect 1e-5 < pushes[1] - pushes[0] < 1e-4
-  expect model.advise(Roast { development: 130s }).map(tip => tip.to) == ["1:50"]
+  expect model.advise(Tasting { development: 130s }).map(tip => tip.to) == ["1:50"]
 }
 
 data Twins { second: Int, first: Int } where 0 <= second <= 9, 0 <= first <= 70
@@ -144,11 +145,7 @@ data Times { crack: Time, development: Time, drop: Time }
 data SummedTimes { crack: Time, development: Time, drop: Time } where drop == crack + development
 
 test "a time that's the sum of two others gives tips that don't add up" {
-  times = log_of([1, 7, 9, 8, 2]).map(batch => {
-    development = batch.roast.development
-    Batch { roast: Times { crack: 9m, development, drop: 9m + development }, passed: batch.passed }
-  })
-
+  times = fifty_of(development => Times { crack: 9m, development, drop: 9m + development })
   (model, plan) = (train(times, :curved), Times { crack: 9m, development: 150s, drop: 690s })
   expect model.predict(plan).chance.to_fixed(3) == "0.227"
   expect shown(model, plan) == [
@@ -158,12 +155,7 @@ test "a time that's the sum of two others gives tips that don't add up" {
 }
 
 test "there's no tip if the record says that one time is the sum of two others" {
-  times = log_of([1, 7, 9, 8, 2]).map(batch => {
-    development = batch.roast.development
-    roast = SummedTimes { crack: 9m, development, drop: 9m + development }
-    Batch { roast, passed: batch.passed }
-  })
-
+  times = fifty_of(development => SummedTimes { crack: 9m, development, drop: 9m + development })
   (model, plan) = (train(times, :curved), SummedTimes { crack: 9m, development: 150s, drop: 690s })
   expect model.predict(plan).chance.to_fixed(3) == "0.227" and model.advise(plan).is_empty()
 }

@@ -4,6 +4,7 @@
 // unless that sum is above 0, when the bend is 0.
 
 import roast_model { Batch, Shape, train }
+import ./helpers { with_both_outcomes }
 import ./sample { Charge, Development, Origin }
 
 data Roast { charge: Charge, origin: Origin, development: Development }
@@ -57,10 +58,7 @@ test "any batches get the best fit, and each field its own push" (
   failing: Roast,
   plan: Roast,
 ) {
-  expect_best_fit(
-    [Batch { roast: passing, passed: true }] + more + [Batch { roast: failing, passed: false }],
-    plan,
-  )
+  expect_best_fit(with_both_outcomes(more, passing, failing), plan)
 }
 
 // Kenya never occurs, and nor does another development time. The same batches occur many times.

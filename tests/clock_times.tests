@@ -1,43 +1,39 @@
 // Times in clock form, in plans and logs and in what's said about them.
 
 import roast_model { Batch, encode, read_log, read_log_skipping, read_roast, train }
-import ./tasting { Roast, log_of, ten_of }
+import ./helpers { complaint, read_in_order, ten_of }
+import ./tasting { Tasting, Timed, fifty_batches }
 
 const header = "development,end,process,passed\n"
 
-fn plan_of(development: Str, end: Str = "208") -> Roast {
-  read_roast<Roast>([("development", development), ("end", end), ("process", "washed")])
-}
-
-fn complaint(development: Str, end: Str = "208") -> Text {
-  _ = plan_of(development, end) catch refusal { return "{refusal}" }
-  "none"
-}
+fn plan_of(development: Str) -> Tasting { read_in_order<Tasting>([development, "208", "washed"]) }
 
 type Writing = clock | units | mixed
 
-// Ten batches at each of five times. If it's mixed, every other line has units.
-fn the_log(writing: Writing) -> List<Batch<Roast>> {
+table spellings(seconds: Int) -> (Str, Str) {
+  70   => ("1:10", "70s")
+  90   => ("1:30", "1m30s")
+  110  => ("1:50", "110s")
+  130  => ("2:10", "2m10s")
+  150  => ("2:30", "150s")
+  else => panic("the fifty batches have no other time")
+}
+
+// Writes out the fifty batches, and reads them. If it's mixed, every other line has units.
+fn the_log(writing: Writing) -> List<Batch<Tasting>> {
   var log = copy header
-  for (clock, units, passes) in [
-    ("1:10", "70s", 1),
-    ("1:30", "1m30s", 7),
-    ("1:50", "110s", 9),
-    ("2:10", "2m10s", 8),
-    ("2:30", "150s", 2),
-  ] {
-    for at in 0..10 {
-      has_units = writing == :units or (writing == :mixed and at % 2 == 1)
-      log.add("{if has_units { units } else { clock }},208,washed,{at < passes}\n")
-    }
+  for at, batch in fifty_batches() {
+    (clock, units) = spellings(batch.roast.development.seconds())
+    has_units = writing == :units or (writing == :mixed and at % 2 == 1)
+    log.add("{if has_units { units } else { clock }},208,washed,{batch.passed}\n")
   }
 
-  read_log<Roast>(log)
+  read_log<Tasting>(log)
 }
 
 test "a time gives the same roast however it's written" {
   expect plan_of(each("1:50", "01:50", "0:01:50", " 1:50 ", "110s", "1m50s"))
-    == Roast { development: 110s }
+    == Tasting { development: 110s }
 }
 
 test "times on the bounds are accepted" {
@@ -46,7 +42,7 @@ test "times on the bounds are accepted" {
 
 test "a log may have either form, or mix them" {
   log = the_log(each(Writing.all))
-  expect log == log_of([1, 7, 9, 8, 2])
+  expect log == fifty_batches()
 
   model = train(log, :curved)
   expect ["1:10", "1:50", "2:30"].map(time => model.predict(plan_of(time)).chance.to_fixed(4))
@@ -56,20 +52,21 @@ test "a log may have either form, or mix them" {
 test "an unreadable time is quoted as it was typed, and only its line is skipped" {
   time = each("1:60", "1:5", ":50", "1:", "0:1:50", "0:60:00", "1:50s", "110")
   refusal = "development: \"{time}\" isn't a duration, such as 9:30 or 9m30s"
-  expect complaint(time) == refusal
+  expect complaint<Timed>([time]) == refusal
 
   var reports = List<Text>()
   log = "{header}1:10,208,washed,no\n{time},208,washed,no\n1:50,208,washed,yes\n"
-  expect read_log_skipping<Roast>(log, refused => reports.push("{refused}")) == [
-    Batch { roast: Roast { development: 70s }, passed: false },
-    Batch { roast: Roast { development: 110s }, passed: true },
+  expect read_log_skipping<Tasting>(log, refused => reports.push("{refused}")) == [
+    Batch { roast: Tasting { development: 70s }, passed: false },
+    Batch { roast: Tasting { development: 110s }, passed: true },
   ]
   expect reports == ["line 3: {refusal}"]
 }
 
 test "only a duration takes clock form" {
-  expect complaint("1:50", end: "3:28") == `end: "3:28" isn't a number`
-  expect complaint("1:50", end: "912") == "end: 912 is outside its bounds, 150 to 250"
+  expect complaint<Tasting>(["1:50", "3:28", "washed"]) == `end: "3:28" isn't a number`
+  expect complaint<Tasting>(["1:50", "912", "washed"])
+    == "end: 912 is outside its bounds, 150 to 250"
 }
 
 test "a time that's out of bounds is refused in clock form, however it was given" {
@@ -85,7 +82,7 @@ test "a time that's out of bounds is refused in clock form, however it was given
     ("-90s", "-1:30"),
   )
 
-  expect complaint(given) == "development: {shown} is outside its bounds, 0:00 to 6:00"
+  expect complaint<Timed>([given]) == "development: {shown} is outside its bounds, 0:00 to 6:00"
 }
 
 test "so are a warning and a tip" {
@@ -98,7 +95,7 @@ test "so are a warning and a tip" {
 }
 
 test "so is the only time that was logged" {
-  model = train(read_log<Roast>("{header}45s,208,washed,yes\n45s,208,washed,no"), :curved)
+  model = train(read_log<Tasting>("{header}45s,208,washed,yes\n45s,208,washed,no"), :curved)
   plan = plan_of("1:05")
   expect "{model.predict(plan)}".lines()[1].trim() == "0.00  development (logged only at 0:45)"
   expect model.advise(plan).is_empty()
@@ -123,12 +120,13 @@ test "a minus sign covers the whole time" {
 
 test "a point or a sign anywhere else is refused" {
   time = each("1:50.", "1:5.5", "1:60.0", "1.5:30", "1:-30", "--0:30", "+1:50")
-  expect complaint(time) == "development: \"{time}\" isn't a duration, such as 9:30 or 9m30s"
+  expect complaint<Timed>([time])
+    == "development: \"{time}\" isn't a duration, such as 9:30 or 9m30s"
 }
 
 test "the only bare number is 0, and digits past the ninth place are dropped before rounding" {
-  expect plan_of(each("0", "0:00", "-0:00.0000000001")) == Roast { development: 0s }
-  expect complaint("1") == `development: "1" isn't a duration, such as 9:30 or 9m30s`
-  expect complaint("-0:00.0000001")
+  expect plan_of(each("0", "0:00", "-0:00.0000000001")) == Tasting { development: 0s }
+  expect complaint<Timed>(["1"]) == `development: "1" isn't a duration, such as 9:30 or 9m30s`
+  expect complaint<Timed>(["-0:00.0000001"])
     == "development: -0:00.000001 is outside its bounds, 0:00 to 6:00"
 }

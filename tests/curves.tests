@@ -1,14 +1,15 @@
 import random
 import roast_model { Batch, Model, Shape, train }
-import ./sample
-import ./tasting { Roast, log_of, ten_of }
+import ./helpers { batches_of, ten_of, with_both_outcomes }
+import ./sample { Roast }
+import ./tasting { Tasting, Timed, fifty_batches, fifty_of, log_of }
 
-fn chances(model: Model<Roast>, developments: [Duration]) -> List<Text> {
-  developments.map(development => model.predict(Roast { development }).chance.to_fixed(4))
+fn chances(model: Model<Tasting>, developments: [Duration]) -> List<Text> {
+  developments.map(development => model.predict(Tasting { development }).chance.to_fixed(4))
 }
 
 test "curves find a sweet spot that straight training can't" {
-  log = log_of([1, 7, 9, 8, 2])
+  log = fifty_batches()
   expect chances(train(log, :curved), [70s, 110s, 150s]) == ["0.1458", "0.8562", "0.2471"]
   expect chances(train(log), [70s, 110s, 150s]) == ["0.4843", "0.5402", "0.5952"]
 }
@@ -17,11 +18,7 @@ data Vast { development: Duration, end: F64 = 208.0, process: tasting.Process = 
   where 0s <= development <= 24h, 0.0 <= end <= 1000.0
 
 test "wider bounds give the same curve" {
-  log = log_of([1, 7, 9, 8, 2]).map(batch => Batch {
-    roast: Vast { development: batch.roast.development },
-    passed: batch.passed,
-  })
-
+  log = fifty_of(development => Vast { development })
   (development, expected) = each((70s, "0.1458"), (110s, "0.8562"), (150s, "0.2471"))
   prediction = train(log, :curved).predict(Vast { development })
   expect prediction.chance.to_fixed(4) == expected
@@ -29,8 +26,8 @@ test "wider bounds give the same curve" {
 }
 
 test "a curve goes on falling outside the logs" {
-  plan = Roast { development: 170s, end: 212.0, process: :honey }
-  prediction = train(log_of([1, 7, 9, 8, 2]), :curved).predict(plan)
+  plan = Tasting { development: 170s, end: 212.0, process: :honey }
+  prediction = train(fifty_batches(), :curved).predict(plan)
   expect prediction.chance.to_fixed(4) == "0.0068"
   expect "{prediction}" == """
     chance of a pass: 0.7% (the average batch: 85.6%)
@@ -46,8 +43,8 @@ test "logs in which both extremes beat the middle get a straight line" {
 }
 
 test "so does a number with only two different values" {
-  log = log_of([2]) + [9, 9, 9].flat_map(passes => ten_of(Roast { development: 110s }, passes))
-  prediction = train(log, each(Shape.all)).predict(Roast { development: 90s })
+  log = log_of([2]) + [9, 9, 9].flat_map(passes => ten_of(Tasting { development: 110s }, passes))
+  prediction = train(log, each(Shape.all)).predict(Tasting { development: 90s })
   expect prediction.chance.to_fixed(4) == "0.6155"
   expect prediction.pushes.all(push => push.outside is none)
 }
@@ -73,25 +70,25 @@ test "600 simulated batches that are best at 110s give 170s next to no chance" {
   var rng = random.new(7)
   log = List.filled_by(600, _ => {
     development = 60s + rng.below(80) * 1s
-    Batch { roast: Roast { development }, passed: rng.float() < true_chance(development) }
+    Batch { roast: Tasting { development }, passed: rng.float() < true_chance(development) }
   })
 
   model = train(log, :curved)
   for development in [70s, 90s, 110s, 130s] {
-    expect (model.predict(Roast { development }).chance - true_chance(development)).abs() < 0.06
+    expect (model.predict(Tasting { development }).chance - true_chance(development)).abs() < 0.06
   }
 
-  expect model.predict(Roast { development: 170s }).chance < 0.02
-  expect train(log).predict(Roast { development: 170s }).chance > 0.7
+  expect model.predict(Tasting { development: 170s }).chance < 0.02
+  expect train(log).predict(Tasting { development: 170s }).chance > 0.7
 }
 
 test "whatever the logs, no value gets a lower push than both a smaller and a larger one" (
-  passing: sample.Roast,
-  more: List<Batch<sample.Roast>>,
-  failing: sample.Roast,
-  plans: [sample.Roast; 3],
+  passing: Roast,
+  more: List<Batch<Roast>>,
+  failing: Roast,
+  plans: [Roast; 3],
 ) {
-  batches = more + [Batch { roast: passing, passed: true }, Batch { roast: failing, passed: false }]
+  batches = with_both_outcomes(more, passing, failing)
   model = train(batches, each(Shape.all))
   for at in 0..4 {
     pushes = plans
@@ -101,12 +98,10 @@ test "whatever the logs, no value gets a lower push than both a smaller and a la
   }
 }
 
-data Timed { development: Duration } where 0s <= development <= 6m
-
 // Twenty batches at each time, of which this many passed.
 fn curve_through(groups: [(Duration, Int)]) -> Model<Timed> {
   log = groups.flat_map(((development, passes)) => {
-    List.filled_by(20, at => Batch { roast: Timed { development }, passed: at < passes })
+    batches_of(Timed { development }, 20, passes)
   })
 
   train(log, :curved)

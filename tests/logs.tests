@@ -1,6 +1,7 @@
 import csv
 import roast_model { Batch, Refusal, RefusedLine, read_log, read_log_skipping }
 import ./sample { Charge, Origin }
+import ./tasting { Timed }
 
 data Roast { charge: Charge, origin: Origin }
 
@@ -137,8 +138,6 @@ test "a line with only a space fails the whole log" {
     kind: :wrong_cell_count,
   }
 }
-
-data Timed { development: Duration } where 0s <= development <= 6m
 
 test "a log that's cut short in its last cell is read as a shorter value" {
   expect read_log<Timed>("passed,development\nno,1m10s\nyes,1m") == [

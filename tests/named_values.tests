@@ -1,12 +1,13 @@
 // Records whose conditions name a value, and which build.
 
 import roast_model { Setting, encode, read_roast }
+import ./helpers { read_in_order }
 
 type Time = Duration where 0s <= it <= 20m
 
 // Returns the roast's columns, or its refusal.
 fn outcome<R: Owned + record of Setting>(crack: Str, drop: Str) -> Text {
-  roast = read_roast<R>([("crack", crack), ("drop", drop)]) catch refusal { return "{refusal}" }
+  roast = read_in_order<R>([crack, drop]) catch refusal { return "{refusal}" }
   "{encode(roast)}"
 }
 

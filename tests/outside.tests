@@ -1,30 +1,31 @@
 import roast_model { Batch, Outside, Shape, read_log_skipping, train }
-import ./sample
-import ./tasting { Roast, log_of }
+import ./helpers { with_both_outcomes }
+import ./sample { Roast }
+import ./tasting { Tasting, fifty_batches }
 
-fn warnings(batches: [Batch<Roast>], plan: Roast) -> List<Outside?> {
+fn warnings(batches: [Batch<Tasting>], plan: Tasting) -> List<Outside?> {
   train(batches, each(Shape.all)).predict(plan).pushes.map(push => push.outside)
 }
 
 test "a plan is within the logs at their ends, and between logged values" {
-  plan = Roast { development: each(70s, 71s, 110s, 150s) }
-  expect warnings(log_of([1, 7, 9, 8, 2]), plan) == [none, none, none]
+  plan = Tasting { development: each(70s, 71s, 110s, 150s) }
+  expect warnings(fifty_batches(), plan) == [none, none, none]
 }
 
 test "a plan that's just beyond either end is outside them" {
-  plan = Roast {
+  plan = Tasting {
     development: each(70s - 1us, 150s + 1us),
     end: F64(208.0).nextafter(each(0.0, 250.0)),
     process: each(:natural, :honey),
   }
 
-  expect warnings(log_of([1, 7, 9, 8, 2]), plan)
+  expect warnings(fifty_batches(), plan)
     == [:logged_only(70.0, 150.0, "s"), :logged_only(208.0, 208.0, ""), :never_logged]
 }
 
 test "the chance is still given, and each warning ends its field's line" {
-  plan = Roast { development: 170s, end: 212.0, process: :honey }
-  expect "{train(log_of([1, 7, 9, 8, 2])).predict(plan)}" == """
+  plan = Tasting { development: 170s, end: 212.0, process: :honey }
+  expect "{train(fifty_batches()).predict(plan)}" == """
     chance of a pass: 62.2% (the average batch: 54.0%)
         0.00  end (logged only at 208)
         0.00  process (never logged)
@@ -34,20 +35,11 @@ test "the chance is still given, and each warning ends its field's line" {
 
 test "a warning writes numbers as a refusal does" {
   model = train([
-    Batch {
-      roast: sample.Roast { charge: 199.9, first_crack: 8m + 500ms, end: 209.0 },
-      passed: true,
-    },
-    Batch { roast: sample.Roast { charge: 200.1 }, passed: false },
+    Batch { roast: Roast { charge: 199.9, first_crack: 8m + 500ms, end: 209.0 }, passed: true },
+    Batch { roast: Roast { charge: 200.1 }, passed: false },
   ])
 
-  plan = sample.Roast {
-    charge: 150.0,
-    first_crack: 4m,
-    development: 20,
-    end: 240.1,
-    is_decaf: true,
-  }
+  plan = Roast { charge: 150.0, first_crack: 4m, development: 20, end: 240.1, is_decaf: true }
 
   expect model.predict(plan).pushes.filter_map(push => push.outside.map(why => "{why}")) == [
     "logged only from 199.9 to 200.1",
@@ -60,7 +52,7 @@ test "a warning writes numbers as a refusal does" {
 
 test "a skipped line doesn't count as logged" {
   log = "development,end,process,passed\n70s,208,washed,no\n90s,208,washed,yes\n170s,912,honey,yes"
-  expect warnings(read_log_skipping<Roast>(log, _ => {}), Roast {
+  expect warnings(read_log_skipping<Tasting>(log, _ => {}), Tasting {
     development: 170s,
     process: :honey,
   }) == [:logged_only(70.0, 90.0, "s"), none, :never_logged]
@@ -71,12 +63,12 @@ fn is_beyond<T: Ordered>(logged: [T], planned: T) -> Bool {
 }
 
 test "whatever the logs, just the fields that are outside them get a warning" (
-  passing: sample.Roast,
-  more: List<Batch<sample.Roast>>,
-  failing: sample.Roast,
-  plan: sample.Roast,
+  passing: Roast,
+  more: List<Batch<Roast>>,
+  failing: Roast,
+  plan: Roast,
 ) {
-  batches = more + [Batch { roast: passing, passed: true }, Batch { roast: failing, passed: false }]
+  batches = with_both_outcomes(more, passing, failing)
   model = train(batches)
   roasts = batches.map(batch => batch.roast)
   expect model.predict(plan).pushes.map(push => push.outside is not none) == [

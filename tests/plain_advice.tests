@@ -3,6 +3,7 @@
 
 import random
 import roast_model { Batch, Model, Shape, Tip, train }
+import ./helpers { with_both_outcomes }
 import ./sample { Origin }
 
 data Roast { fan: Int, origin: Origin, gas: Int, drum: Int }
@@ -92,7 +93,7 @@ test "whatever the logs, the tips are those of the plain version, and do no harm
   failing: Roast,
   plan: Roast,
 ) {
-  batches = more + [Batch { roast: passing, passed: true }, Batch { roast: failing, passed: false }]
+  batches = with_both_outcomes(more, passing, failing)
   _ = expect_plain_advice(batches, plan)
 }
 

@@ -1,4 +1,5 @@
 import roast_model { Refusal, Setting, column_names, encode, read_roast }
+import ./helpers { complaint, read_in_order }
 import ./sample { Charge, Origin, Roast }
 
 fn cells_of(roast: Roast) -> List<(Text, Text)> {
@@ -15,11 +16,6 @@ fn cells_of(roast: Roast) -> List<(Text, Text)> {
 // Reads the default roast, with one of its cells replaced.
 fn read_with(name: Str, text: Str) -> Roast {
   read_roast<Roast>(cells_of(Roast {}).filter(cell => cell.0 != name) + [(name, text)])
-}
-
-fn complaint(name: Str, text: Str) -> Text {
-  _ = read_with(name, text) catch refusal { return "{refusal}" }
-  "none"
 }
 
 test "any roast that's within its bounds is read back exactly" (roast: Roast) {
@@ -50,18 +46,20 @@ test "any temperature is kept as it is or refused, and never pulled into range" 
 }
 
 test "a refusal says what was wrong" {
-  expect complaint("charge", "912.5") == "charge: 912.5 is outside its bounds, 150 to 250"
-  expect complaint("first_crack", "1h")
-    == "first_crack: 1:00:00 is outside its bounds, 4:00 to 14:00"
-  expect complaint("charge", "NaN") == `charge: "NaN" isn't a number`
-  expect complaint("charge", "1e999") == `charge: "1e999" isn't a number`
-  expect complaint("first_crack", "9:75")
-    == `first_crack: "9:75" isn't a duration, such as 9:30 or 9m30s`
-  expect complaint("development", "95.5") == `development: "95.5" isn't a whole number`
-  expect complaint("end", "240.14") == `end: "240.14" isn't a number with at most 1 decimal place`
-  expect complaint("origin", "mars") == `origin: "mars" isn't one of brazil, ethiopia, kenya`
-  expect complaint("is_decaf", "half") == `is_decaf: "half" isn't yes or no`
-  expect complaint("origin", " ") == "origin: has no value"
+  (name, text, message) = each(
+    ("charge", "912.5", "charge: 912.5 is outside its bounds, 150 to 250"),
+    ("first_crack", "1h", "first_crack: 1:00:00 is outside its bounds, 4:00 to 14:00"),
+    ("charge", "NaN", `charge: "NaN" isn't a number`),
+    ("charge", "1e999", `charge: "1e999" isn't a number`),
+    ("first_crack", "9:75", `first_crack: "9:75" isn't a duration, such as 9:30 or 9m30s`),
+    ("development", "95.5", `development: "95.5" isn't a whole number`),
+    ("end", "240.14", `end: "240.14" isn't a number with at most 1 decimal place`),
+    ("origin", "mars", `origin: "mars" isn't one of brazil, ethiopia, kenya`),
+    ("is_decaf", "half", `is_decaf: "half" isn't yes or no`),
+    ("origin", " ", "origin: has no value"),
+  )
+
+  expect read_with(name, text) fails refusal and "{refusal}" == message
 }
 
 test "spaces, capitals and other names do no harm" {
@@ -87,17 +85,12 @@ type Share = F64 where 0.0 < it <= 1.0, "can't be zero"
 data Timing { gas: Share, crack: F64, drop: F64 }
   where 0.0 <= crack <= 900.0, 0.0 <= drop < 900.0, crack <= drop
 
-fn timing_complaint(gas: Str, crack: Str, drop: Str) -> Text {
-  _ = read_roast<Timing>([("gas", gas), ("crack", crack), ("drop", drop)]) catch e { return "{e}" }
-  "none"
-}
-
 test "open ends and a record's own rules are kept too" {
-  expect timing_complaint("1", "500", "600") == "none"
-  expect timing_complaint("0", "500", "600") == `gas: breaks the rule "can't be zero"`
-  expect timing_complaint("1", "901", "600") == "crack: 901 is outside its bounds, 0 to 900"
-  expect timing_complaint("1", "500", "900") == `drop: breaks the rule "0.0 <= drop < 900.0"`
-  expect timing_complaint("1", "700", "600") == `Timing: breaks the rule "crack <= drop"`
+  expect complaint<Timing>(["1", "500", "600"]) == "none"
+  expect complaint<Timing>(["0", "500", "600"]) == `gas: breaks the rule "can't be zero"`
+  expect complaint<Timing>(["1", "901", "600"]) == "crack: 901 is outside its bounds, 0 to 900"
+  expect complaint<Timing>(["1", "500", "900"]) == `drop: breaks the rule "0.0 <= drop < 900.0"`
+  expect complaint<Timing>(["1", "700", "600"]) == `Timing: breaks the rule "crack <= drop"`
 }
 
 // An F64 can't tell this bound from the next whole number.
@@ -167,13 +160,12 @@ type Gas = Int where 0 <= it <= 10
 data Stepped { fan: Fan, gas: Gas, origin: Origin }
   where gas != 3, gas <= fan, origin != :kenya, if origin == :ethiopia { gas <= 5 }
 
-fn read_stepped(fan: Str, gas: Str, origin: Str) -> Stepped {
-  read_roast<Stepped>([("fan", fan), ("gas", gas), ("origin", origin)])
-}
-
 test "rules that aren't bounds are kept, and leave the scaling alone" {
-  expect encode(read_stepped("25", "10", "brazil")) == [0.25, 1.0, 1.0, 0.0, 0.0]
-  expect read_stepped("26", "10", "brazil") fails Refusal { field: "fan", reason: :breaks_rule(_) }
+  expect encode(read_in_order<Stepped>(["25", "10", "brazil"])) == [0.25, 1.0, 1.0, 0.0, 0.0]
+  expect read_in_order<Stepped>(["26", "10", "brazil"]) fails Refusal {
+    field: "fan",
+    reason: :breaks_rule(_),
+  }
 
   (fan, gas, origin, name) = each(
     ("25", "3", "brazil", "gas"),
@@ -182,24 +174,19 @@ test "rules that aren't bounds are kept, and leave the scaling alone" {
     ("25", "6", "ethiopia", "Stepped"),
   )
 
-  expect read_stepped(fan, gas, origin) fails Refusal { field, reason: :breaks_rule(_) }
+  expect read_in_order<Stepped>([fan, gas, origin]) fails Refusal { field, reason: :breaks_rule(_) }
     and field == name
 }
 
 data Drum { speed: F64, rest: Duration, gas: Gas }
   where speed <= rest.float_seconds(), 0s < rest <= 1m, 0.0 <= speed < 50.0
 
-fn drum_complaint(speed: Str, rest: Str, gas: Str) -> Text {
-  _ = read_roast<Drum>([("speed", speed), ("rest", rest), ("gas", gas)]) catch e { return "{e}" }
-  "none"
-}
-
 test "a value on an open end is named before a later field or another rule" {
-  expect drum_complaint("0", "1us", "5") == "none"
-  expect drum_complaint("1", "0s", "5") == `rest: breaks the rule "0s < rest <= 1m"`
-  expect drum_complaint("50", each("0s", "1m", "2m", "soon"), each("5", "11"))
+  expect complaint<Drum>(["0", "1us", "5"]) == "none"
+  expect complaint<Drum>(["1", "0s", "5"]) == `rest: breaks the rule "0s < rest <= 1m"`
+  expect complaint<Drum>(["50", each("0s", "1m", "2m", "soon"), each("5", "11")])
     == `speed: breaks the rule "0.0 <= speed < 50.0"`
-  expect drum_complaint("51", "0s", "5") == "speed: 51 is outside its bounds, 0 to 50"
+  expect complaint<Drum>(["51", "0s", "5"]) == "speed: 51 is outside its bounds, 0 to 50"
 }
 
 type Fine = Decimal(18)
@@ -242,14 +229,9 @@ test "a rule about one field names it, whether it's on the record or on the fiel
 
 data Blend { share: Fine, rest: Fine } where share <= rest, 0.0 < share < 1.0, 0.0 <= rest <= 1.0
 
-fn blend_complaint(share: Str, rest: Str) -> Text {
-  _ = read_roast<Blend>([("share", share), ("rest", rest)]) catch e { return "{e}" }
-  "none"
-}
-
 test "a good value that's very near an end isn't blamed for another field's glitch" {
-  expect blend_complaint("0.999999999999999999", "9") == "rest: 9 is outside its bounds, 0 to 1"
-  expect blend_complaint("0.999999999999999999", "912").starts_with("rest: ")
+  expect complaint<Blend>(["0.999999999999999999", "9"]) == "rest: 9 is outside its bounds, 0 to 1"
+  expect complaint<Blend>(["0.999999999999999999", "912"]).starts_with("rest: ")
 }
 
 data Split { rest: Fine, share: Fine } where rest <= share, 0.0 <= rest <= 1.0, 0.0 <= share <= 1.0

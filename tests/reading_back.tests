@@ -1,7 +1,7 @@
 // Whatever the package writes of a time can be typed back in.
 
 import roast_model { Batch, read_roast, train }
-import ./tasting { ten_of }
+import ./helpers { ten_of }
 
 type UnderAYear = Duration where -8784h < it < 8784h
 

@@ -1,7 +1,7 @@
 // README.md's examples, which have to print what's shown there.
 
 import roast_model
-import ./tasting { ten_of }
+import ./tasting { fifty_of }
 
 type Celsius = F64 where 100.0 <= it <= 260.0
 type Development = Duration where 0s <= it <= 6m
@@ -39,12 +39,7 @@ test "the example prints what it shows" {
 }
 
 test "so does the one with curves" {
-  batches = [(70s, 1), (90s, 7), (110s, 9), (130s, 8), (150s, 2)].flat_map(
-    ((development, passes)) => {
-      ten_of(Roast { charge: 200.0, development, process: :washed }, passes)
-    }
-  )
-
+  batches = fifty_of(development => Roast { charge: 200.0, development, process: :washed })
   model = roast_model.train(batches, :curved)
   plan = roast_model.read_roast<Roast>([
     ("charge", "204"),

@@ -1,25 +1,20 @@
 // What a prediction says of logged values that are far from all the usual ones.
 
 import roast_model { Batch, Setting, Shape, Stray, read_log_skipping, train }
-import ./tasting { ten_of }
+import ./helpers { batches_of }
+import ./tasting { Timed, fifty_batches, fifty_of }
 
-data Timed { development: Duration } where 0s <= development <= 6m
 data Burner { gas: F64 } where 0.0 <= gas <= 100.0
 
 // README.md's log, with a passed batch at each of these times too.
 fn log_with(added: [Duration]) -> List<Batch<Timed>> {
-  usual = [(70s, 1), (90s, 7), (110s, 9), (130s, 8), (150s, 2)].flat_map(
-    ((development, passes)) => ten_of(Timed { development }, passes)
-  )
-
+  usual = fifty_of(development => Timed { development })
   usual + added.map(development => Batch { roast: Timed { development }, passed: true })
 }
 
 // Each group is a setting, how many batches had it, and how many of those passed.
 fn burner_log(groups: [(F64, Int, Int)]) -> List<Batch<Burner>> {
-  groups.flat_map(((gas, count, passes)) => {
-    List.filled_by(count, at => Batch { roast: Burner { gas }, passed: at < passes })
-  })
+  groups.flat_map(((gas, count, passes)) => batches_of(Burner { gas }, count, passes))
 }
 
 // Returns what's shown after the chance and the pushes, with either training.
@@ -96,7 +91,7 @@ data Ended { development: Duration, end: F64 } where 0s <= development <= 20m, 1
 
 test "strays come in the record's order, after the warnings, and a skipped line gives none" {
   var log = "development,end,passed\n"
-  for batch in log_with([]) { log.add("{batch.roast.development},208,{batch.passed}\n") }
+  for batch in fifty_batches() { log.add("{batch.roast.development},208,{batch.passed}\n") }
   log.add("6:00,208,no\n1:50,180,yes\n9:00,912,yes\n")
 
   var skipped = List<Int>()
