@@ -41,7 +41,7 @@ test "a sign and a fraction are read, and the time is rounded down" {
   expect parse(text) == expected
 }
 
-test "apart from those, a part has nothing but digits" {
+test "apart from a sign and a fraction, a part has nothing but digits" {
   expect parse(each("--1:50", "- 1:50", "-+1:50", "-:50", "-", "1:50-", "1.5", "1:.5")) is none
   expect parse(each("1:50.", "1:50.5.5", "1:50.-5", "1:50.5e1", "1:50.0000000000s")) is none
   expect parse(each("+1:50", "1:+5", "1:-0", "1 :50", "1: 5", "1:50.5:00", "1.5:00")) is none

@@ -93,20 +93,20 @@ test "however conditions are joined, each one's bound is found, and no other" (
   for field in ["x", "y", "origin"] { expect found.has(field) == expected.has(field) }
 }
 
-test "no source makes it panic" (source: Text) { _ = bounded(source) }
+test "no source makes the search for bounds panic" (source: Text) { _ = bounded(source) }
 
 test "a line that can't be followed may bound any field in its block" {
   lines = each("low: Low = x", "_ = Low(x)", "(a, b) = (x, y)", "a = x; (b, _) = (1, 2)")
   expect bounded("\{ {lines}; x <= y and y <= 2 * x }") == "x y"
 }
 
-test "so may a name for a tuple, a list or a record of several fields" {
+test "a name for a tuple, a list or a record of several fields may bound any of them" {
   (value, part) = each(("(x, y)", ".0"), ("[x, y]", "[0]"), ("Pair \{ a: x, b: y }", ".a"))
   expect bounded("\{ pair = {value}; pair{part} <= 5 }") == "x y"
   expect bounded("\{ most = [4, 5]; x + y <= most[0] }") == ""
 }
 
-test "so may a type that's given to a closure's value" {
+test "a type that's given to a closure's value may bound any field beside it" {
   expect bounded("[x].all(v => \{ low: Low = v; low <= y })") == "x y"
 }
 
@@ -233,7 +233,7 @@ table Scope   | form: Str                                  | is_followed: Bool {
   unwrapped   | "some($) is some(v) and CLAUSE"            | false
 }
 
-test "however else a value is named, no bound is hidden" {
+test "no bound is hidden by the name that a closure, an `every`, an arm or a pattern gives" {
   (use, scope) = (each(Use.all), each(Scope.all))
   clause = use.clause.replace("$", "v") + each("", " and x <= y")
   source = scope.form.replace("$", use.value).replace("CLAUSE", clause)

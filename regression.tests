@@ -94,7 +94,7 @@ test "many capped columns that nearly repeat each other get their best fit" {
   expect_best_fit(examples, capped: 10)
 }
 
-test "so do capped columns whose best weights are 0, where only rounding pulls on them" {
+test "capped columns whose best weights are 0 get their best fit, though rounding pulls on them" {
   var rng = random.new(each(1..=50)), examples = List<Example>()
   for _ in 0..10 {
     columns = List.filled_by(12, _ => 4.0 * rng.float() - 2.0)
@@ -111,7 +111,7 @@ test "one example that's very far out doesn't end a capped fit early" {
   expect_best_fit(near + [Example { columns: [1e14], passed: false }], capped: 1)
 }
 
-test "nor does it stall one, where the other examples' chances round to 1" {
+test "one example that's very far out doesn't stall a capped fit whose other chances round to 1" {
   near = List.filled_by(100, _ => Example { columns: [0.0], passed: true })
   expect_best_fit(near + [Example { columns: [1e12], passed: false }], capped: 1)
 }

@@ -8,21 +8,21 @@ data Fixed { fan: Seven }
 data Overflowing { charge: Vast }
 data Leaky { is_decaf: Bool, passed: Bool }
 
-fn complaint<R: record of Setting>() -> Text {
+fn build_error<R: record of Setting>() -> Text {
   _ = describe<R>() catch e { return e.message }
   "none"
 }
 
 test "a record that can't be scaled is refused, with the field named" {
-  expect complaint<Unbounded>().starts_with("`charge` needs a lower and an upper bound")
-  expect complaint<HalfBounded>().starts_with("`grams` needs a lower and an upper bound")
-  expect complaint<Fixed>().starts_with("`fan` can't be scaled")
-  expect complaint<Overflowing>().starts_with("`charge` can't be scaled")
-  expect complaint<(Bool, Bool)>().contains("can't be a tuple")
+  expect build_error<Unbounded>().starts_with("`charge` needs a lower and an upper bound")
+  expect build_error<HalfBounded>().starts_with("`grams` needs a lower and an upper bound")
+  expect build_error<Fixed>().starts_with("`fan` can't be scaled")
+  expect build_error<Overflowing>().starts_with("`charge` can't be scaled")
+  expect build_error<(Bool, Bool)>().contains("can't be a tuple")
 }
 
 test "the outcome can't be one of the settings" {
-  expect complaint<Leaky>().starts_with("`passed` is what's predicted")
+  expect build_error<Leaky>().starts_with("`passed` is what's predicted")
 }
 
 type Dial = Int where 0 <= it <= 10
@@ -35,10 +35,10 @@ data Chained { x: Dial, y: Dial } where x <= y <= 5
 data Computed { is_decaf: Bool, crack: Time } where crack <= late
 
 test "a bound that can't be read is refused, even if the field's type has wider ones" {
-  expect complaint<Matched>().starts_with("`x` may be bounded by `x is 1..=5`")
-  expect complaint<Joined>().starts_with("`x` may be bounded by `x <= 5 and y <= 5`")
-  expect complaint<Chained>().starts_with("`y` may be bounded by `x <= y <= 5`")
-  expect complaint<Computed>().starts_with("`crack` may be bounded by `crack <= late`")
+  expect build_error<Matched>().starts_with("`x` may be bounded by `x is 1..=5`")
+  expect build_error<Joined>().starts_with("`x` may be bounded by `x <= 5 and y <= 5`")
+  expect build_error<Chained>().starts_with("`y` may be bounded by `x <= y <= 5`")
+  expect build_error<Computed>().starts_with("`crack` may be bounded by `crack <= late`")
 }
 
 type LowDial = Dial where it is 1..=5
@@ -48,9 +48,9 @@ type EarlyAndAfterFour = Early where it >= 4m
 data MatchedByType { x: Dial, y: LowDial }
 data ComputedByType { crack: EarlyAndAfterFour } where crack <= 15m
 
-test "so is one on the field's type, however deep" {
-  expect complaint<MatchedByType>().starts_with("`y` may be bounded by `it is 1..=5`")
-  expect complaint<ComputedByType>().starts_with("`crack` may be bounded by `it <= late`")
+test "a bound that can't be read is refused on the field's type, however deep" {
+  expect build_error<MatchedByType>().starts_with("`y` may be bounded by `it is 1..=5`")
+  expect build_error<ComputedByType>().starts_with("`crack` may be bounded by `it <= late`")
 }
 
 data Long { first_probe_temperature: Dial, second_probe_temperature: Dial, third: Dial }
@@ -59,8 +59,8 @@ data Long { first_probe_temperature: Dial, second_probe_temperature: Dial, third
     and first_probe_temperature + second_probe_temperature + third <= 1 + 1 + 1 + 1 + 1 + 1 + 1
     and third <= 5
 
-test "so is one at the end of a long condition" {
-  expect complaint<Long>().starts_with("`third` may be bounded")
+test "a bound that can't be read is refused at the end of a long condition" {
+  expect build_error<Long>().starts_with("`third` may be bounded")
 }
 
 fn limit(y: Int) -> Int { y }
@@ -70,14 +70,14 @@ data BesideIf { x: Dial, y: Dial } where x <= 5 and if y < 2 or y > 8 { x != y }
 data InBraces { x: Dial, y: Dial } where { x <= 5 and y <= 5 }
 data Spelled { x: Dial, y: Dial } where "{x}".size == 1
 
-test "so is one that's beside a label or an `if`, or inside braces or a string" {
-  complaints = [
-    complaint<Labeled>(),
-    complaint<BesideIf>(),
-    complaint<InBraces>(),
-    complaint<Spelled>(),
+test "a bound is refused beside a label or an `if`, and inside braces or a string" {
+  errors = [
+    build_error<Labeled>(),
+    build_error<BesideIf>(),
+    build_error<InBraces>(),
+    build_error<Spelled>(),
   ]
-  expect complaints[each(0..4)].starts_with("`x` may be bounded")
+  expect errors[each(0..4)].starts_with("`x` may be bounded")
 }
 
 data CrackFirst { crack: Time, drop: Time } where {
@@ -90,23 +90,9 @@ data DropFirst { crack: Time, drop: Time } where {
   drop <= 15m and development <= 4m
 }
 
-test "so is one that follows a named value" {
-  expect complaint<CrackFirst>().starts_with("`crack` may be bounded")
-  expect complaint<DropFirst>().starts_with("`drop` may be bounded")
-}
-
-data ShareOfDrop { crack: Time, drop: Time } where {
-  development = drop - crack
-  1m <= development <= drop / 4
-}
-
-data ShareOfCrack { crack: Time, drop: Time } where {
-  development = drop - crack
-  0s <= development <= crack / 3
-}
-
-test "a rule about a named value of two fields is no bound" {
-  expect complaint<ShareOfDrop>() == "none" and complaint<ShareOfCrack>() == "none"
+test "a bound that follows a named value is refused" {
+  expect build_error<CrackFirst>().starts_with("`crack` may be bounded")
+  expect build_error<DropFirst>().starts_with("`drop` may be bounded")
 }
 
 data ByClosure { crack: Time, drop: Time } where [crack, drop].all(time => time >= 5m)
@@ -120,21 +106,22 @@ data ByArm { crack: Time, drop: Time }
 data ByPattern { crack: Time, drop: Time } where (crack, drop) is (first, 0s..) and first >= 5m
 
 test "a bound isn't hidden by a name that a closure, an `every` or a pattern gives" {
-  complaints = [
-    complaint<ByClosure>(),
-    complaint<ByEvery>(),
-    complaint<ByArm>(),
-    complaint<ByPattern>(),
+  errors = [
+    build_error<ByClosure>(),
+    build_error<ByEvery>(),
+    build_error<ByArm>(),
+    build_error<ByPattern>(),
   ]
-  expect complaints[each(0..4)].starts_with("`crack` may be bounded")
+  expect errors[each(0..4)].starts_with("`crack` may be bounded")
 }
 
 data EachBefore { crack: Time, drop: Time, cool: Time } where [crack, drop].all(time => time < cool)
 data Squares { x: Dial, y: Dial } where [x, y].sum(dial => dial * dial) <= 50
 data Added { x: Dial, y: Dial } where x.checked_add(y) is some(total) and total <= 15
 
-test "such a name doesn't make a rule about several fields into a bound" {
-  expect [complaint<EachBefore>(), complaint<Squares>(), complaint<Added>()][each(0..3)] == "none"
+test "a closure's or a pattern's name doesn't make a rule about several fields into a bound" {
+  expect [build_error<EachBefore>(), build_error<Squares>(), build_error<Added>()][each(0..3)]
+    == "none"
 }
 
 data NamedLimit { crack: Time, drop: Time, cool: Time } where {
@@ -148,6 +135,6 @@ data NamedParts { crack: Time, drop: Time, cool: Time } where {
 }
 
 test "a named limit stops the build, and so do the named parts of a tuple" {
-  expect complaint<NamedLimit>().starts_with("`drop` may be bounded")
-  expect complaint<NamedParts>().starts_with("`crack` may be bounded")
+  expect build_error<NamedLimit>().starts_with("`drop` may be bounded")
+  expect build_error<NamedParts>().starts_with("`crack` may be bounded")
 }

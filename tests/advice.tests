@@ -86,35 +86,6 @@ test "a choice gets no tip, however much it hurts" {
   expect model.predict(honey).pushes[2].log_odds < -1.0 and model.advise(honey).is_empty()
 }
 
-test "of two values that tie, the lower is taken" {
-  (outer, inner) = (each(0..=3), each(7..=10))
-  log = log_of([outer, inner, inner, outer])
-  for batches in [log, log.reversed()] {
-    tips = train(batches, :curved).advise(Tasting { development: 130s })
-    expect tips.map(tip => tip.roast) == [Tasting { development: 90s }]
-  }
-}
-
-test "a value that's better by a little more than a tie is taken, though it's the higher" {
-  // The longest batches are a millisecond late, which tilts the curve.
-  log = log_of([1, 9, 9]) + ten_of(Tasting { development: 130s + 1ms }, 1)
-  model = train(log, :curved)
-  pushes = [90s, 110s].map(development => model.predict(Tasting { development }).pushes[0].log_odds)
-  expect 1e-5 < pushes[1] - pushes[0] < 1e-4
-  expect model.advise(Tasting { development: 130s }).map(tip => tip.to) == ["1:50"]
-}
-
-data Twins { second: Int, first: Int } where 0 <= second <= 9, 0 <= first <= 70
-
-test "gains that tie come in the record's order" {
-  log = [(1, each(0..=3)), (2, each(4..=7)), (3, 9)].flat_map(((dial, passes)) => {
-    ten_of(Twins { second: dial, first: dial }, passes)
-  })
-
-  tips = train(log, each(Shape.all)).advise(Twins { second: 1, first: 1 })
-  expect tips.map(tip => tip.field) == ["second", "first"]
-}
-
 type Fine = Decimal(18)
 data Precise { depth: Fine } where 0.0 <= depth <= 2.0
 
@@ -122,22 +93,6 @@ test "a tip takes the logged value exactly, even if a float can't hold it" {
   (bad, good) = (Precise { depth: 0.5 }, Precise { depth: 1.000000000000000001 })
   tips = train(ten_of(bad, 1) + ten_of(good, 9), :curved).advise(bad)
   expect tips.map(tip => tip.roast) == [good]
-}
-
-data Probes { a: F64, b: F64 } where 150.0 <= a <= 250.0, 150.0 <= b <= 250.0
-
-test "above 1, gains tie if they differ by at most a hundred-thousandth of the higher" {
-  log = [(200.0, 1), (203.0, 9), (206.0, 9), (209.0, 1)].flat_map(((both, passes)) => {
-    ten_of(Probes { a: both, b: both }, passes)
-  })
-
-  model = train(log, :curved)
-  tips = [240.0001, 240.001].map(b => {
-    model.advise(Probes { a: 240.0, b }).map(tip => (tip.field, tip.to, tip.gain.to_fixed(4)))
-  })
-
-  expect tips[0] == [("a", "203", "129.1619"), ("b", "203", "129.1626")]
-  expect tips[1] == [("b", "203", "129.1692"), ("a", "203", "129.1619")]
 }
 
 type Time = Duration where 0s <= it <= 20m

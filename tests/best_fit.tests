@@ -73,7 +73,7 @@ fn repetitive_batches(charge_step: F64) -> List<Batch<Roast>> {
   })
 }
 
-test "so do repeated batches, and a number that varied by more or less than 0.5% of its mean" {
+test "repeated batches get the best fit, whether a number varied by more or less than 0.5%" {
   plan = Roast { charge: 230.0, origin: each(Origin.all), development: 20 }
   expect_best_fit(repetitive_batches(each(0.0, 0.01, 0.8, 1.0, 10.0)), plan)
 }

@@ -85,7 +85,7 @@ test "a time that's out of bounds is refused in clock form, however it was given
   expect complaint<Timed>([given]) == "development: {shown} is outside its bounds, 0:00 to 6:00"
 }
 
-test "so are a warning and a tip" {
+test "a warning and a tip are written in clock form, however the times were given" {
   model = train(the_log(each(Writing.all)), :curved)
   plan = plan_of(each("2:50", "170s"))
   expect "{model.predict(plan)}".lines()[1].trim()
@@ -94,7 +94,7 @@ test "so are a warning and a tip" {
     == [("2:50", "1:50", "development: from 2:50 to 1:50, for a chance of 85.6%")]
 }
 
-test "so is the only time that was logged" {
+test "a warning writes the only time that was logged in clock form" {
   model = train(read_log<Tasting>("{header}45s,208,washed,yes\n45s,208,washed,no"), :curved)
   plan = plan_of("1:05")
   expect "{model.predict(plan)}".lines()[1].trim() == "0.00  development (logged only at 0:45)"
@@ -118,7 +118,7 @@ test "a minus sign covers the whole time" {
   expect read_roast<Early>([("development", each(clock, units))]) == Early { development }
 }
 
-test "a point or a sign anywhere else is refused" {
+test "a time with a point or a sign in the wrong place is refused" {
   time = each("1:50.", "1:5.5", "1:60.0", "1.5:30", "1:-30", "--0:30", "+1:50")
   expect complaint<Timed>([time])
     == "development: \"{time}\" isn't a duration, such as 9:30 or 9m30s"

@@ -2,7 +2,7 @@ import random
 import roast_model { Batch, Model, Shape, train }
 import ./helpers { batches_of, ten_of, with_both_outcomes }
 import ./sample { Roast }
-import ./tasting { Tasting, Timed, fifty_batches, fifty_of, log_of }
+import ./tasting { Tasting, Timed, fifty_batches, log_of }
 
 fn chances(model: Model<Tasting>, developments: [Duration]) -> List<Text> {
   developments.map(development => model.predict(Tasting { development }).chance.to_fixed(4))
@@ -12,17 +12,6 @@ test "curves find a sweet spot that straight training can't" {
   log = fifty_batches()
   expect chances(train(log, :curved), [70s, 110s, 150s]) == ["0.1458", "0.8562", "0.2471"]
   expect chances(train(log), [70s, 110s, 150s]) == ["0.4843", "0.5402", "0.5952"]
-}
-
-data Vast { development: Duration, end: F64 = 208.0, process: tasting.Process = :washed }
-  where 0s <= development <= 24h, 0.0 <= end <= 1000.0
-
-test "wider bounds give the same curve" {
-  log = fifty_of(development => Vast { development })
-  (development, expected) = each((70s, "0.1458"), (110s, "0.8562"), (150s, "0.2471"))
-  prediction = train(log, :curved).predict(Vast { development })
-  expect prediction.chance.to_fixed(4) == expected
-  expect prediction.pushes.all(push => push.outside is none)
 }
 
 test "a curve goes on falling outside the logs" {
@@ -42,7 +31,7 @@ test "logs in which both extremes beat the middle get a straight line" {
   expect chances(model, [70s, 110s, 150s]) == ["0.5785", "0.5600", "0.5415"]
 }
 
-test "so does a number with only two different values" {
+test "a number with only two different values gets a straight line" {
   log = log_of([2]) + [9, 9, 9].flat_map(passes => ten_of(Tasting { development: 110s }, passes))
   prediction = train(log, each(Shape.all)).predict(Tasting { development: 90s })
   expect prediction.chance.to_fixed(4) == "0.6155"

@@ -51,7 +51,7 @@ test "whatever the log and the plan, the form of their times changes no answer" 
   expect answers(lines, plan, shape, true) == answers(lines, plan, shape, false)
 }
 
-test "nor does it in a longer log, where there's a warning and a tip" {
+test "the form of the times changes no answer in a longer log, with a warning and a tip" {
   (form, shape) = (each(Form.all), each(Shape.all))
   lines = List.filled_by(60, at => Line {
     crack: Time { seconds: 3570 + at, form: Form.all[at % 4] },

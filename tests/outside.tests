@@ -12,7 +12,7 @@ test "a plan is within the logs at their ends, and between logged values" {
   expect warnings(fifty_batches(), plan) == [none, none, none]
 }
 
-test "a plan that's just beyond either end is outside them" {
+test "a plan that's just beyond either end is outside the logs" {
   plan = Tasting {
     development: each(70s - 1us, 150s + 1us),
     end: F64(208.0).nextafter(each(0.0, 250.0)),

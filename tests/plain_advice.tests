@@ -104,7 +104,7 @@ fn random_roast(edit rng: random.Rng) -> Roast {
   }
 }
 
-test "so are those from longer logs, in which every number matters" {
+test "the tips from longer logs, in which every number matters, are those of the plain version" {
   var rng = random.new(each(1..=20))
   batches = List.filled_by(60 + rng.below(100), _ => {
     roast = random_roast(edit rng)

@@ -80,7 +80,7 @@ test "whatever the logs, I'm told of a number's stray exactly when it has one" (
   )
 }
 
-test "so am I where values are close together, and often tie or are just a width away" {
+test "I'm told of just the strays, even where values often tie or are just a width away" {
   var rng = random.new(each(1..=10)), told = 0
   for _ in 0..20 {
     (start, width) = (rng.below(150) - 75, rng.below(3))

@@ -24,7 +24,9 @@ test "any time under a year reads back from a refusal" (time: UnderAYear) {
     and times_in("{refusal}") == [time, 0s, 1us]
 }
 
-test "so does one from a warning, a tip or the line about a stray" (time: UnderAYear) {
+test "any time under a year reads back from a warning, a tip or the line about a stray" (
+  time: UnderAYear,
+) {
   // These are nearer to 0, so they're under a year too.
   step = if time < 0s { 100h } else { -100h }
   (bad, planned, stray) = (time + step, time + 6 * step, time + 3 * step)

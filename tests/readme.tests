@@ -38,7 +38,7 @@ test "the example prints what it shows" {
     """
 }
 
-test "so does the one with curves" {
+test "the example with curves prints what it shows" {
   batches = fifty_of(development => Roast { charge: 200.0, development, process: :washed })
   model = roast_model.train(batches, :curved)
   plan = roast_model.read_roast<Roast>([

@@ -39,7 +39,7 @@ test "my program gets the field, the stray and the range" {
     == [Stray { field: "development", value: 360.0, low: 70.0, high: 150.0, unit: "s" }]
 }
 
-test "every plan is told, unless there's no stray" {
+test "every plan is told of a stray, unless there's none" {
   plan = Timed { development: each(0s, 110s, 170s, 6m) }
   expect last_lines(log_with([6m]), plan)
     == "check the logs: development has a stray 6:00 (usually 1:10 to 2:30)"
@@ -53,7 +53,7 @@ test "a stray is beyond the usual range by more than its width" {
     == "check the logs: development has a stray 3:51 (usually 1:10 to 2:30)"
 }
 
-test "only the farthest is named, and more than a twentieth of the batches are usual" {
+test "only the farthest stray is named, and more than a twentieth of the batches are usual" {
   plan = Timed { development: 170s }
   expect last_lines(log_with([5m, 6m]), plan)
     == "check the logs: development has a stray 6:00 (usually 1:10 to 2:30)"
@@ -69,12 +69,12 @@ test "any other value of a steady setting is a stray, from twenty batches up" {
     == "check the logs: gas has a stray 0.1 (usually 0)"
 }
 
-test "of two that are equally far, the lower is named" {
+test "of two strays that are equally far, the lower is named" {
   expect last_lines(burner_log([(5.0, 38, 19), (8.0, 1, 0), (2.0, 1, 0)]), Burner { gas: 5.0 })
     == "check the logs: gas has a stray 2 (usually 5)"
 }
 
-test "distances are those of the numbers as they're written, and not of their floats" {
+test "a stray's distance is that of the numbers as they're written, and not of their floats" {
   // As floats, 0.4 - 0.3 is more than 0.3 - 0.2.
   plan = Burner { gas: 0.3 }
   expect last_lines(burner_log([(0.2, 10, 5), (0.3, 10, 5), (0.4, 1, 0)]), plan) == ""

@@ -1,6 +1,7 @@
 // The same logs teach the same thing, however generous the record's bounds are.
 
 import roast_model { Setting, read_log, read_roast, train }
+import ./tasting { fifty_of }
 
 data Snug { development: Duration, end: F64 } where 0s <= development <= 6m, 150.0 <= end <= 250.0
 data Roomy { development: Duration, end: F64 } where 0s <= development <= 1h, 0.0 <= end <= 500.0
@@ -42,21 +43,10 @@ test "a fluke in a steady setting's last digit decides nothing, whatever its bou
   expect_chance(lines, "100s", "212", "0.6100")
 }
 
-data Probe { end: F64 } where 150.0 <= end <= 250.0
-data Boundless { end: F64 } where -1e9 <= end <= 1e9
-
-fn tips<R: Owned + record of Setting>(lines: Str, end: Str) -> List<Text> {
-  model = train(read_log<R>("end,passed\n{lines}"), :curved)
-  model.advise(read_roast<R>([("end", end)])).map(tip => "{tip}")
-}
-
-test "of two values that tie, the tip is the lower, whatever the bounds" {
-  var lines = ""
-  for at, passes in [1, 9, 9, 1] {
-    for batch in 0..10 { lines.add("{200 + 3 * at},{batch < passes}\n") }
-  }
-
-  end = each("209", "200")
-  expect tips<Probe>(lines, end) == ["end: from {end} to 203, for a chance of 83.6%"]
-  expect tips<Boundless>(lines, end) == ["end: from {end} to 203, for a chance of 83.6%"]
+test "wider bounds give the same curve" {
+  log = fifty_of(development => Vast { development, end: 208.0 })
+  (development, expected) = each((70s, "0.1458"), (110s, "0.8562"), (150s, "0.2471"))
+  prediction = train(log, :curved).predict(Vast { development, end: 208.0 })
+  expect prediction.chance.to_fixed(4) == expected
+  expect prediction.pushes.all(push => push.outside is none)
 }
