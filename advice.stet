@@ -2,7 +2,10 @@
 
 part of roast_model
 
+import type_parts { Unmet }
 import ./coverage { usual_batches }
+import ./encoding
+import ./predictions
 
 // A change to one number of a plan. `from` and `to` are written as in a refusal, and `gain` is how
 // much the change raises that field's push.

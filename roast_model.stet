@@ -2,8 +2,9 @@
 
 pub module
 
-part records, cells, logs, advice
+part records, settings, roasts, blame, cells, logs, advice
 
+import type_parts { Each }
 import ./coverage { Coverage, coverage_of }
 import ./encoding
 import ./predictions { prediction_from }
