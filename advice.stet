@@ -4,8 +4,8 @@ part of roast_model
 
 import type_parts { Unmet }
 import ./coverage { usual_batches }
-import ./encoding
 import ./predictions
+import ./units { written }
 
 // A change to one number of a plan. `from` and `to` are written as in a refusal, and `gain` is how
 // much the change raises that field's push.
@@ -63,8 +63,8 @@ fn Model.tip_for<R: Owned + record of Setting>(self, plan: R, at: Size) -> Tip<R
   (from, to) = (values_of(plan)[at].as_number(), values_of(roast)[at].as_number())
   Tip {
     field: field.name,
-    from: encoding.written(from, bounds.unit),
-    to: encoding.written(to, bounds.unit),
+    from: written(from, bounds.unit),
+    to: written(to, bounds.unit),
     gain,
     roast,
     prediction,

@@ -1,7 +1,8 @@
 // Keeps what the logs covered of each field, for warnings, strays and tips to go by.
 
 import sorted
-import ./encoding { Field, Value, written }
+import ./encoding { Field, Value }
+import ./units { written }
 
 // Where a number's logged values lie, or whether each option occurred.
 pub type Coverage = numbers(all: Span, usual: Span, unit: Text) | options(occurred: List<Bool>)
@@ -9,7 +10,7 @@ pub type Coverage = numbers(all: Span, usual: Span, unit: Text) | options(occurr
 // Both ends are values that were logged.
 pub data Span { low: F64, high: F64 }
 
-// Why the logs can't vouch for a field's value. The unit is "s" for a duration.
+// Why the logs can't vouch for a field's value.
 pub type Outside = logged_only(low: F64, high: F64, unit: Text) | never_logged
 
 Outside is Shown {

@@ -3,27 +3,13 @@
 
 must only panic explicitly
 
-import ./clock_form
+import ./limits { Limit }
 
-// Both ends are included. The unit is "s" for a duration, and is otherwise unknown.
+// Both ends are included.
 pub data Bounds { low: F64, high: F64, unit: Text = "" } where low < high, (high - low).is_finite()
-
-// Writes a number as a refusal, a warning or a tip shows it.
-pub fn written(number: F64, unit: Str) -> Text {
-  if unit == "s" { clock_form.format(number) } else { "{number}{unit}" }
-}
 
 pub type Kind = number(Bounds) | choice(options: List<Text>)
 pub data Field { name: Text, kind: Kind, limits: List<Limit> = [] }
-
-// One end of a range, and the rule that sets it. `words` is its value as text, and `number` is the
-// nearest float. An open end is left out of its own range, as 0 is by `0.0 < gas`.
-pub data Limit { number: F64, words: Text, is_lower: Bool, is_open: Bool, rule: Text }
-
-// `end` is this limit, as a value of the field's own type.
-pub fn Limit.leaves_out<T: Ordered>(self, value: T, end: T) -> Bool {
-  if value == end { @is_open } else { (value < end) == @is_lower }
-}
 
 // An option is given by its position among its field's options.
 pub type Value = number(F64) | option(Int)
@@ -31,37 +17,6 @@ pub type Value = number(F64) | option(Int)
 pub fn Value.as_number(self) -> F64 {
   :number(number) = self else panic("only a numeric field's value is taken for a number")
   number
-}
-
-// Why a roast was refused. If it broke a rule about several fields, such as one that compares two,
-// `field` is the record's name. For a log's joined lines, it may be any column's.
-pub data Refusal { field: Text, reason: Reason }
-
-pub type Reason =
-  | out_of_bounds(found: F64, bounds: Bounds)
-  | unreadable(found: Text, expected: Text)
-  | breaks_rule(rule: Text)
-  | missing
-  | repeated
-  | joined_lines(first: Size, last: Size)
-
-Refusal is Shown {
-  fn text(self) -> Text {
-    problem = match @reason {
-      :out_of_bounds(found, Bounds { low, high, unit }) => {
-        range = "{written(low, unit)} to {written(high, unit)}"
-        "{written(found, unit)} is outside its bounds, {range}"
-      }
-      :unreadable(found, expected) => "\"{found}\" isn't {expected}"
-      :breaks_rule(rule) => "breaks the rule \"{rule}\""
-      :missing => "has no value"
-      :repeated => "is given more than once"
-      :joined_lines(first, last) =>
-        "runs over lines {first} to {last}, which a quote mark may have joined"
-    }
-
-    "{@field}: {problem}"
-  }
 }
 
 pub fn Bounds.has(self, number: F64) -> Bool { @low <= number <= @high }
@@ -104,21 +59,6 @@ pub fn Field.allows(self, value: Value) -> Bool {
   match @kind {
     :number(bounds) => value is :number(number) and bounds.has(number)
     :choice(options) => value is :option(chosen) and 0 <= chosen < options.size
-  }
-}
-
-// Refuses a number that's outside this field's bounds.
-pub fn Field.check(self, number: F64) fails Refusal {
-  require @kind is :number(_)
-
-  claim if @kind is :number(bounds) { succeeds == (bounds.low <= number <= bounds.high) }
-  claim if fails Refusal(refusal) { refusal.field == @name }
-
-  // Nothing that gets through is unfit to encode.
-  claim if succeeds { @allows(:number(number)) }
-
-  if @kind is :number(bounds) and not bounds.has(number) {
-    fail Refusal { field: @name, reason: :out_of_bounds(number, bounds) }
   }
 }
 

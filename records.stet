@@ -5,7 +5,8 @@ part of roast_model
 import time
 import type_parts { Range, Refused, Rule }
 import ./conditions
-import ./encoding { Field, Limit }
+import ./encoding { Field }
+import ./limits { Limit }
 
 // What a field's type says about it. A number has the rules that may bound it, which all apply.
 type Declared = number(rules: List<Rule>, unit: Text) | choice(options: List<Text>)

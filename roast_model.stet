@@ -8,12 +8,13 @@ import type_parts { Each }
 import ./coverage { Coverage, coverage_of }
 import ./encoding
 import ./predictions { prediction_from }
+import ./refusals
 import ./regression { Example }
 import ./scoring { Scorer }
 import ./strays { strays_in }
 
-pub type Refusal = encoding.Refusal
-pub type Reason = encoding.Reason
+pub type Refusal = refusals.Refusal
+pub type Reason = refusals.Reason
 pub type Bounds = encoding.Bounds
 pub type Prediction = predictions.Prediction
 pub type Push = predictions.Push

@@ -5,7 +5,10 @@ part of roast_model
 import time
 import type_parts { Nothing, Unmet }
 import ./clock_form
-import ./encoding { Field, Limit, Value }
+import ./encoding { Field, Value }
+import ./limits { Limit }
+import ./refusals { check_bounds }
+import ./units { duration_unit, no_unit }
 
 // A type that a roast's field can have. A program's types meet this without saying so.
 pub trait Setting: Owned + Copy reads, builds {
@@ -35,7 +38,7 @@ spec fn is_within(given: F64?, field: Field) -> Bool {
 }
 
 Int is Setting {
-  fn declared() -> Declared { :number([], "") }
+  fn declared() -> Declared { :number([], no_unit) }
   fn value(self) -> Value { :number(F64(self)) }
   spec fn number_in(cell: Str) -> F64? { cell.to_int().map(whole => F64(whole)) }
 
@@ -45,26 +48,26 @@ Int is Setting {
 
   fn read(field: Field, cell: Str) -> Int {
     whole = cell.to_int() else fail unreadable(field.name, cell, "a whole number")
-    field.check(F64(whole))
+    check_bounds(field, F64(whole))
     whole
   }
 }
 
 F64 is Setting {
-  fn declared() -> Declared { :number([], "") }
+  fn declared() -> Declared { :number([], no_unit) }
   fn value(self) -> Value { :number(self) }
   spec fn number_in(cell: Str) -> F64? { cell.to_float() }
   fn is_past(self, limit: Limit) -> Bool { limit.is_open }
 
   fn read(field: Field, cell: Str) -> F64 {
     number = cell.to_float() else fail unreadable(field.name, cell, "a number")
-    field.check(number)
+    check_bounds(field, number)
     number
   }
 }
 
 Duration is Setting {
-  fn declared() -> Declared { :number([], "s") }
+  fn declared() -> Declared { :number([], duration_unit) }
   fn value(self) -> Value { :number(@float_seconds()) }
   spec fn number_in(cell: Str) -> F64? { duration_in(cell)?.float_seconds() }
 
@@ -75,7 +78,7 @@ Duration is Setting {
   fn read(field: Field, cell: Str) -> Duration {
     duration =
       duration_in(cell) else fail unreadable(field.name, cell, "a duration, such as 9:30 or 9m30s")
-    field.check(duration.float_seconds())
+    check_bounds(field, duration.float_seconds())
     duration
   }
 }
@@ -85,7 +88,7 @@ fn duration_in(cell: Str) -> Duration? {
 }
 
 every Decimal is Setting {
-  fn declared() -> Declared { :number([], "") }
+  fn declared() -> Declared { :number([], no_unit) }
   fn value(self) -> Value { :number(nearest_float(self)) }
   spec fn number_in(cell: Str) -> F64? { Self.read(cell).map(nearest_float) }
 
@@ -100,7 +103,7 @@ every Decimal is Setting {
       "a number with at most {Self.places.with_noun("decimal place", "decimal places")}",
     )
 
-    field.check(nearest_float(decimal))
+    check_bounds(field, nearest_float(decimal))
     decimal
   }
 }

@@ -2,10 +2,10 @@
 
 import big { Integer }
 import ./coverage { Coverage }
-import ./encoding { Field, written }
+import ./encoding { Field }
+import ./units { written }
 
-// `value` is the field's farthest stray, and `low` and `high` are the ends of its usual range. The
-// unit is "s" for a duration.
+// `value` is the field's farthest stray, and `low` and `high` are the ends of its usual range.
 pub data Stray { field: Text, value: F64, low: F64, high: F64, unit: Text }
 
 Stray is Shown {
