@@ -13,15 +13,10 @@ fn refusal_at_limit<F: Setting>(field: Field, setting: F) -> Refusal? {
   Refusal { field: field.name, reason: :breaks_rule(limit.rule) }
 }
 
-// `at` is the broken rule's position among R's.
-fn refusal_for_rule<R: record of Setting>(at: Int) -> Refusal {
-  broken(subjects_of<R>[at], R.facts.rules[at])
-}
-
-// For each of R's rules, the name that it's refused under: its field's, or if it's about several,
-// the record's.
-const subjects_of<R: record of Setting>: List<Text> = R.facts.rules.map(rule => {
-  conditions.only_field(rule.source, field_names<R>()) else R.facts.name
+// The refusal for each of R's rules. It names the rule's field, or if it's about several, the
+// record.
+const rule_refusals<R: record of Setting>: List<Refusal> = R.facts.rules.map(rule => {
+  broken(conditions.only_field(rule.source, field_names<R>()) else R.facts.name, rule)
 })
 
 fn broken(name: Str, rule: Rule) -> Refusal {

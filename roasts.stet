@@ -21,7 +21,7 @@ fn record_from<R: Owned + record of Setting>(cell_of: fn(Size) -> Text fails Ref
   }) catch e {
     fail at_limit else match e {
       Refusal(refusal) => refusal
-      Unmet(unmet) => refusal_for_rule<R>(unmet.rule)
+      Unmet(unmet) => rule_refusals<R>[unmet.rule]
     }
   }
 }
