@@ -1,8 +1,9 @@
 // Learns what each encoded column does to the odds of a pass, and scores a planned roast by that.
 
-import ./encoding { Bounds, Field }
+import ./encoding { Field }
+import ./measures { Measure, measures_of }
 import ./predictions { Push }
-import ./regression { Example }
+import ./regression { Example, Fit }
 
 // The penalty keeps a fit far inside this range, even once it's divided by the least spread. It's
 // here to show that no score can be NaN.
@@ -18,67 +19,34 @@ type Term { weight: Weight, bend: Bend, average: F64 } where 0.0 <= average <= 1
 // There's a list of terms for each field. The baseline is the log odds of the average batch.
 pub type Scorer { pub readonly baseline: Weight, terms: List<List<Term>> }
 
-// A number that hardly varied in the logs is treated as if it had varied by this share of its
-// mean. Otherwise a fluke in its last digit would decide every plan that moved it.
-const least_share_of_mean = 0.005
-
-// This only matters if the bounds are absurdly wide, or the number was always 0.
-const least_share_of_range = 1e-9
-
-// The least spread that a number is measured by. Like `average`, it's a share of the range.
-fn least_spread(bounds: Bounds, average: F64) -> F64 {
-  // A column counts from the lower bound, but the mean's size has to count from 0.
-  mean = average + bounds.low / (bounds.high - bounds.low)
-  max(least_share_of_mean * mean.abs(), least_share_of_range)
-}
-
-// The second sum takes out the first one's rounding error. A tiny spread would magnify that, and
-// give a push to a number that never varied.
-fn average_of(examples: [Example], at: Size) -> F64 {
-  count = F64(examples.size)
-  rough = examples.sum(each => each.columns[at]) / count
-  rough + examples.sum(each => each.columns[at] - rough) / count
-}
-
 // Each example has the columns of all the fields, end to end. `curved` has the positions of the
 // numbers that may bend, among the fields.
 pub fn Scorer.learn(fields: [Field], take examples: List<Example>, curved: [Size] = []) -> Scorer {
-  count = F64(examples.size)
-  kinds = fields.flat_map(field => List.filled(field.width(), field.kind))
-  averages = List.filled_by(kinds.size, at => average_of(examples, at))
-
-  // The fit penalizes large weights. A number is measured by its spread for that, or else generous
-  // bounds would squeeze its values together, and the penalty would hide its effect.
-  spreads = List.filled_by(kinds.size, at => {
-    :number(bounds) = kinds[at] else return 1.0
-    variance = examples.sum(each => (each.columns[at] - averages[at]).powi(2)) / count
-    max(variance.sqrt(), least_spread(bounds, averages[at]))
-  })
-
-  // A bend is the weight of a column's square. The squares go last, where the fit can cap them.
-  squared = curved.map(at => fields[..at].sum(field => field.width()))
-  for edit example in examples {
-    for at, edit column in example.columns { column = (column - averages[at]) / spreads[at] }
-    for at in squared { example.columns.push(example.columns[at].powi(2)) }
-  }
-
+  measures = measures_of(fields, examples)
+  squared = List.filled_by(measures.size, at => at).filter(at => curved.has(measures[at].field))
+  for edit example in examples { prepare(edit example.columns, measures, squared) }
   fit = regression.fit(examples, capped: squared.size)
-  var bends = List.filled(kinds.size, 0.0)
-  for nth, at in squared {
-    bends[at] = fit.weights[kinds.size + nth] / spreads[at].powi(2)
-  }
 
-  var terms = List<List<Term>>(), first = 0
-  for field in fields {
-    terms.push(List.filled_by(field.width(), offset => {
-      at = first + offset
-      Term { weight: fit.weights[at] / spreads[at], bend: bends[at], average: averages[at] }
-    }))
-
-    first += field.width()
+  var terms = List.filled(fields.size, List<Term>())
+  for at, measure in measures {
+    terms[measure.field].push(term_for(at, fit, measures, squared))
   }
 
   Scorer { baseline: fit.intercept, terms }
+}
+
+// Standardizes each column, and adds a square of those whose positions are in `squared`. A bend is
+// the weight of a square. The squares go last, where the fit can cap them.
+fn prepare(edit columns: List<F64>, measures: [Measure], squared: [Int]) {
+  for at, edit column in columns { column = measures[at].standardize(column) }
+  for at in squared { columns.push(columns[at].powi(2)) }
+}
+
+// Undoes `prepare` for the column `at`, so that its term applies to the column as it's encoded.
+fn term_for(at: Size, fit: Fit, measures: [Measure], squared: [Int]) -> Term {
+  Measure { average, spread, .. } = measures[at]
+  bend = if squared.find(at) is some(nth) { fit.weights[measures.size + nth] } else { 0.0 }
+  Term { weight: fit.weights[at] / spread, bend: bend / spread.powi(2), average }
 }
 
 // `columns` has a list for each field, as `encoding.encode` returns them.

@@ -1,3 +1,4 @@
+import ./encoding { Bounds }
 import ./predictions { Prediction, prediction_from }
 
 // Learns from batches of one number that has these bounds, and scores a plan.
