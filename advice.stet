@@ -51,11 +51,7 @@ fn Model.tip_for<R: Owned + record of Setting>(self, plan: R, at: Size) -> Tip<R
   field = fields_of<R>[at]
   :number(bounds) = field.kind else return none
 
-  numbers = @logged_numbers(at)
-  accepted = usual_batches(numbers).filter(batch => @borrowing(plan, at, batch) is not none)
-  best = try first_highest(accepted.map(batch => @scorer.push(at, [bounds.scale(numbers[batch])])))
-  roast = @borrowing(plan, at, accepted[best]) else panic("it was accepted before")
-
+  roast = try @best_change(plan, at, bounds)
   prediction = @predict(roast)
   gain = prediction.pushes[at].log_odds - @predict(plan).pushes[at].log_odds
   if not (gain >= least_gain) { return none }
@@ -71,6 +67,26 @@ fn Model.tip_for<R: Owned + record of Setting>(self, plan: R, at: Size) -> Tip<R
   }
 }
 
+// Returns the plan with the usual value of the number `at` that has the highest push, of those that
+// the record accepts. It works downward, so that the lowest of any that tie is the one that's kept.
+fn Model.best_change<R: Owned + record of Setting>(self, plan: R, at: Size, bounds: Bounds) -> R? {
+  claim if result is some(roast) { @changes_only(at, roast, plan) }
+
+  numbers = @logged_numbers(at)
+  var best: R? = none, highest = -F64.infinity()
+  for batch in reverse usual_batches(numbers) {
+    invariant if best is some(roast) { @changes_only(at, roast, plan) }
+
+    push = @scorer.push(at, [bounds.scale(numbers[batch])])
+    if ties_with(push, max(highest, push)) and @borrowing(plan, at, batch) is some(roast) {
+      best = roast
+      highest = max(highest, push)
+    }
+  }
+
+  best
+}
+
 spec fn Model.is_sound<R: Owned + record of Setting>(self, tip: Tip<R>, plan: R) -> Bool {
   any at in 0..fields_of<R>.size { @is_sound_at(at, tip, plan) }
 }
@@ -83,20 +99,28 @@ spec fn Model.is_sound_at<R: Owned + record of Setting>(
   tip: Tip<R>,
   plan: R,
 ) -> Bool {
-  for part<F> in R {
-    if part.index == at {
-      if tip.field != part.name { return false }
-      if not @logged[part].any(setting => identical(setting, tip.roast[part])) { return false }
-    } else if not identical(tip.roast[part], plan[part]) {
-      return false
-    }
+  for part in R {
+    if part.index == at and tip.field != part.name { return false }
   }
 
   0 <= at < fields_of<R>.size
     and fields_of<R>[at].kind is :number(_)
+    and @changes_only(at, tip.roast, plan)
     and identical(tip.prediction, @predict(tip.roast))
     and tip.gain == tip.prediction.pushes[at].log_odds - @predict(plan).pushes[at].log_odds
     and tip.gain >= 0.5
+}
+
+spec fn Model.changes_only<R: Owned + record of Setting>(self, at: Int, roast: R, plan: R) -> Bool {
+  for part<F> in R {
+    if part.index == at {
+      if not @logged[part].any(setting => identical(setting, roast[part])) { return false }
+    } else if not identical(roast[part], plan[part]) {
+      return false
+    }
+  }
+
+  true
 }
 
 // Returns the number that a field had in each batch.
@@ -122,5 +146,9 @@ fn Model.borrowing<R: Owned + record of Setting>(self, plan: R, at: Size, batch:
 // Returns the position of the first number that ties for the highest.
 fn first_highest(numbers: [F64]) -> Size? {
   highest = try numbers.max()
-  numbers.find_where(number => number >= highest - tie_margin * max(highest.abs(), 1.0))
+  numbers.find_where(number => ties_with(number, highest))
+}
+
+fn ties_with(number: F64, highest: F64) -> Bool {
+  number >= highest - tie_margin * max(highest.abs(), 1.0)
 }
