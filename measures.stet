@@ -8,17 +8,16 @@ pub data Measure { field: Size, average: F64, spread: F64 }
 
 // Returns a measure for each column of the examples, in their order.
 pub fn measures_of(fields: [Field], examples: [Example]) -> List<Measure> {
-  var measures = List<Measure>()
-  for position, field in fields {
-    for _ in 0..field.width() {
-      at = measures.size
-      average = average_of(examples, at)
-      spread = spread_of(examples, at, average, field.kind)
-      measures.push(Measure { field: position, average, spread })
-    }
-  }
+  var owners = List<Size>()
+  for at, field in fields { owners.grow_by(field.width(), at) }
 
-  measures
+  // Finding these in a loop of their own is much quicker than finding each beside its spread.
+  averages = List.filled_by(owners.size, at => average_of(examples, at))
+  List.filled_by(owners.size, at => Measure {
+    field: owners[at],
+    average: averages[at],
+    spread: spread_of(examples, at, averages[at], fields[owners[at]].kind),
+  })
 }
 
 // Returns how many spreads the column is above its average.
