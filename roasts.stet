@@ -28,6 +28,7 @@ fn record_from<R: Owned + record of Setting>(cell_of: fn(Size) -> Text fails Ref
 
 fn values_of<R: record of Setting>(roast: R) -> List<Value> {
   var values = List<Value>()
+  values.reserve(fields_of<R>.size)
   for part<F> in R { values.push(roast[part].value()) }
   values
 }
