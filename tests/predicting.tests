@@ -1,5 +1,5 @@
 import random
-import roast_model { Batch, CannotTrain, Shape, train }
+import roast_model { Batch, CannotTrain, Shape, read_log_skipping, read_roast, train }
 import ./sample { Origin, Roast }
 
 fn logistic(log_odds: F64) -> F64 { (1.0 + (log_odds / 2.0).tanh()) / 2.0 }
@@ -116,4 +116,35 @@ test "neither generous bounds nor the order of the logs changes a prediction" {
     .map(b => Batch { roast: Wide { charge: b.roast.charge }, passed: b.passed }))
   chance = narrow.predict(Narrow { charge: 225.0 }).chance
   expect chance < 0.4 and (wide.predict(Wide { charge: 225.0 }).chance - chance).abs() < 1e-9
+}
+
+type Celsius = F64 where 100.0 <= it <= 260.0
+type Development = Duration where 0s <= it <= 6m
+type Process = washed | natural
+
+data Charged { charge: Celsius, development: Development, process: Process }
+
+const short_log = """
+  charge,development,process,passed
+  196,1:45,washed,yes
+  199,1:35,natural,yes
+  201,1:50,washed,yes
+  912,1:30,washed,yes
+  210,1:10,natural,no
+  214,1:25,washed,no
+  """
+
+test "a straight model of a short log with a glitch shows a push for each field" {
+  var out = ""
+  batches = read_log_skipping<Charged>(short_log, refused => out.add("Skipped {refused}\n"))
+  plan = read_roast<Charged>([("charge", "212"), ("development", "1:40"), ("process", "natural")])
+
+  out.add("{train(batches).predict(plan)}")
+  expect out == """
+    Skipped line 5: charge: 912 is outside its bounds, 100 to 260
+    chance of a pass: 48.1% (the average batch: 63.9%)
+       -1.02  charge
+       +0.01  process
+       +0.36  development
+    """
 }
