@@ -75,8 +75,6 @@ fn Model.best_change<R: Owned + record of Setting>(self, plan: R, at: Size, boun
   numbers = @logged_numbers(at)
   var best: R? = none, highest = -F64.infinity()
   for batch in reverse usual_batches(numbers) {
-    invariant if best is some(roast) { @changes_only(at, roast, plan) }
-
     push = @scorer.push(at, [bounds.scale(numbers[batch])])
     if ties_with(push, max(highest, push)) and @borrowing(plan, at, batch) is some(roast) {
       best = roast

@@ -34,6 +34,7 @@ pub fn coverage_of(field: Field, logged: [Value]) -> Coverage {
     :number(bounds) => {
       var low = logged[0].as_number(), high = low
       for at, value in logged {
+        // Both ends were logged, and nothing so far is beyond them.
         invariant logged.has(:number(low)) and logged.has(:number(high))
         invariant every earlier in logged[..at] { earlier is :number(n) and low <= n <= high }
 
